@@ -1,0 +1,15 @@
+# Notes
+
+## Open questions about the spec
+- Is `also` a word in `a | see also>b`? Words are taken to end at spaces and tabs, so this is a `see`
+  to the entry `also > b`, while `a | see also > b` is a `see also` with an empty level, and malformed.
+- What if the index can't be written? The table of failures has no row for it. The program says
+  `unwritable: standard output` and exits with 5.
+
+## Rules that must always hold
+1. A reader who expands a printed range gets the pages that the indexer meant.
+2. No page is lost from an entry, none is added, and none is listed twice.
+3. No reader is sent in a circle by `see`, and no entry is called circular unless it is.
+4. No reader is sent to an entry that isn't in the index.
+5. The order of the lines, and repeating them, never changes the index.
+6. Any input gives either the whole index, or one listed failure and no output.
