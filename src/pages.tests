@@ -1,0 +1,54 @@
+fn ends(text: Str) -> (Int, Int)? {
+  locator = try parse_locator(text)
+  (locator.first, locator.last)
+}
+
+test ends {
+  "7"        => (7, 7)
+  "999999"   => (999_999, 999_999)
+  "321-8"    => (321, 328)
+  "321–28"   => (321, 328)
+  "321-328"  => (321, 328)
+  "98-102"   => (98, 102)
+  "1496-500" => (1496, 1500)
+  "1-999999" => (1, 999_999)
+}
+
+test "a page is digits with no leading zero, from 1 to 999999" {
+  expect parse_locator(each("", "0", "07", "+7", "1000000", "99999999999999999999", "iv", "٣"))
+    is none
+}
+
+test "a range has one dash, no spaces and an end above its start" {
+  expect parse_locator(each("98-2", "5-5", "321-1", "321-21", "107-08", "10-0", "9-1000000"))
+    is none
+  expect parse_locator(each("-5", "5-", "5–", "1-2-3", "1–2-3", "1-2–3", "1 -2", "1- 2", "1—2"))
+    is none
+}
+
+test abbreviate {
+  :chicago, 3, 9         => "9"
+  :chicago, 71, 72       => "72"
+  :chicago, 96, 117      => "117"
+  :chicago, 100, 104     => "104"
+  :chicago, 1100, 1113   => "1113"
+  :chicago, 101, 108     => "8"
+  :chicago, 109, 110     => "10"
+  :chicago, 808, 833     => "33"
+  :chicago, 1103, 1104   => "4"
+  :chicago, 110, 112     => "12"
+  :chicago, 321, 328     => "28"
+  :chicago, 498, 532     => "532"
+  :chicago, 998, 1002    => "1002"
+  :chicago, 1496, 1500   => "500"
+  :chicago, 12991, 13001 => "3001"
+  :minimal, 21, 28       => "8"
+  :minimal, 100, 104     => "4"
+  :minimal, 195, 203     => "203"
+  :minimal, 10, 101      => "101"
+  :full, 321, 328        => "328"
+}
+
+test "a printed locator reads back" (locator: Locator, style: RangeStyle) {
+  expect parse_locator(locator.printed(style)) == locator
+}
