@@ -15,6 +15,29 @@ pub fn parse_locator(text: Str) -> Locator? {
   Locator { first, last }
 }
 
+// R3: a number is ASCII digits with no leading zero.
+spec fn is_numeral(digits: [u8]) -> Bool {
+  digits.size > 0 and digits[0] != '0' and every digit in digits { '0' <= digit <= '9' }
+}
+
+// R3: an end with fewer digits than its start replaces that many of the start's final digits.
+spec fn expanded(start: [u8], end: [u8]) -> [u8] {
+  if end.size < start.size { start[..start.size - end.size] + end } else { end }
+}
+
+spec fn expands_to(start: Page, digits: [u8], end: Page) -> Bool {
+  is_numeral(digits)
+    and value_of_digits(expanded(decimal(start), digits), 10) == end
+    and end > start
+}
+
+// A page has only one spelling, so an expansion gives exactly the end's digits.
+proof fn expansion_spells_end(start: Page, digits: [u8], end: Page) {
+  claim if expands_to(start, digits, end) { expanded(decimal(start), digits) == decimal(end) }
+
+  one_decimal(expanded(decimal(start), digits))
+}
+
 fn is_number(digits: [u8]) -> Bool {
   digits.size > 0 and digits[0] != '0' and digits.all(digit => digit.is_digit())
 }
@@ -26,6 +49,9 @@ fn parse_page(digits: [u8]) -> Page? {
 
 // Returns the page at which a range ends, given the digits after its dash.
 fn expand(start: Page, digits: [u8]) -> Page? {
+  // **R3.** The reader of a range follows the rule that `abbreviate` is proved against.
+  claim every end: Page { (result == end) == expands_to(start, digits, end) }
+
   if not is_number(digits) { return none }
   start_digits = "{start}"
   kept = max(start_digits.size - digits.size, 0)
@@ -36,6 +62,18 @@ fn expand(start: Page, digits: [u8]) -> Page? {
 // Returns the digits to print after a range's dash.
 pub fn abbreviate(style: RangeStyle, start: Page, end: Page) -> Text {
   require start < end
+
+  // **P1.** In every style, the digits expand to exactly the end.
+  claim expands_to(start, result, end)
+
+  // **P2.** For `minimal`, they're the shortest suffix of the end that does.
+  spec whole = decimal(end)
+  claim result.size <= whole.size and result == whole[whole.size - result.size..]
+  claim every size in 0..result.size {
+    if style == :minimal { not expands_to(start, whole[whole.size - size..], end) }
+  } by {
+    expansion_spells_end(start, whole[whole.size - size..], end)
+  }
 
   start_digits = "{start}"
   end_digits = "{end}"
