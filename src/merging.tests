@@ -1,0 +1,14 @@
+fn merged(text: Str) -> Text {
+  locators = text.words().map(word => pages.parse_locator(word) else panic("a bad test"))
+  merge(locators).map(locator => locator.printed(:full)).join(" ")
+}
+
+test merged {
+  ""                      => ""
+  "9 3 3 5"               => "3 5 9"
+  "321-5 324-328 329"     => "321–328 329"
+  "12-15 15-18 13 19 3 3" => "3 12–18 19"
+  "1-2 3-4"               => "1–2 3–4"
+  "1-2 5-6 3-4 2-5"       => "1–6"
+  "1-999999 2-3 999999"   => "1–999999"
+}
