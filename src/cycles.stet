@@ -3,14 +3,46 @@
 // An entry may have several `see` targets, so the steps form a general directed graph. A step is
 // part of a cycle exactly when both of its ends are in the same strongly connected component. The
 // components come from Gabow's path-based search, which takes linear time and doesn't recurse.
+part proofs/cycles
 
 pub data Step { from: Int, to: Int }
 
+// Whether exactly `count` steps lead from one entry to the other.
+spec fn leads_in(steps: [Step], count: Int, from: Int, to: Int) -> Bool {
+  decreases count
+
+  if count <= 0 { return from == to }
+  any step in steps {
+    step.from == from and leads_in(steps, count - 1, step.to, to)
+  }
+}
+
+spec data Walk { steps: Int }  // Unlike a plain Int, this count has no limit.
+
+spec fn is_circular(steps: [Step], entry: Int) -> Bool {
+  any walk: Walk {
+    walk.steps >= 1 and leads_in(steps, walk.steps, entry, entry)
+  }
+}
+
 pub fn circular_entries(steps: [Step]) -> Set<Int> {
+  // **P4.** An entry is given exactly when one or more steps lead from it back to it.
+  claim every entry: Int { result.has(entry) == is_circular(steps, entry) }
+
   components = find_components(steps)
   var circular = Set<Int>()
-  for step in steps {
+  for at, step in steps {
+    invariant every entry: Int {
+      circular.has(entry) == has_inner_step(steps[..at], components, entry)
+    }
+
     if components[step.from] == components[step.to] { circular.add(step.from) }
+  }
+
+  prove every entry: Int {
+    is_circular(steps, entry) == has_inner_step(steps, components, entry)
+  } by {
+    circular_within_component(steps, components, entry)
   }
 
   circular
@@ -18,12 +50,21 @@ pub fn circular_entries(steps: [Step]) -> Set<Int> {
 
 // Numbers the components, and returns the number for each entry that a step mentions.
 fn find_components(steps: [Step]) -> Map<Int, Int> {
+  claim every step in steps { result.has(step.from) }
+  claim never_ascends(steps, result), are_connected(steps, result)
+
   targets = targets_by_entry(steps)
-  var search = Search {}
-  for step in steps {
+  var search = Search { steps: proof_only(steps.list()) }
+  for at, step in steps {
+    invariant search.steps == steps, search.is_valid(), search.open.size == 0
+    invariant every done in steps[..at] { search.positions.has(done.from) }
+
     if search.positions.has(step.from) { continue }
     search.open_entry(step.from, targets)
     while search.roots.last() is some(root) {
+      invariant search.steps == steps, search.is_valid()
+      invariant every done in steps[..at + 1] { search.positions.has(done.from) }
+
       if search.pending.last() is some(next) and next.position >= root {
         search.follow_step(targets)
       } else {
@@ -36,8 +77,15 @@ fn find_components(steps: [Step]) -> Map<Int, Int> {
 }
 
 fn targets_by_entry(steps: [Step]) -> Map<Int, List<Int>> {
+  claim lists_targets(steps, result)
+
   var targets = Map<Int, List<Int>>()
-  for step in steps { targets.get_or_insert(step.from, []).push(step.to) }
+  for at, step in steps {
+    invariant lists_targets(steps[..at], targets)
+
+    targets.get_or_insert(step.from, []).push(step.to)
+  }
+
   targets
 }
 
@@ -47,6 +95,7 @@ data PendingStep { position: Size, to: Int }
 // An entry is open from when the search first meets it until its component is known. The open
 // entries are divided into groups, each a run of entries that are known to reach one another.
 data Search {
+  steps: ProofOnly<List<Step>>,
   open: List<Int> = [],
   positions: Map<Int, Size> = Map(),  // Where each entry is or was in `open`.
   roots: List<Size> = [],             // Where each group begins in `open`.
@@ -57,6 +106,11 @@ data Search {
 
 // Starts a new group, with just this entry.
 fn Search.open_entry(edit self, entry: Int, targets: Map<Int, List<Int>>) {
+  proved require @is_valid(), lists_targets(@steps, targets), not @positions.has(entry)
+  proved require every earlier in @open { reaches(@steps, earlier, entry) }
+  claim @is_valid(), @continues(old self), @positions.has(entry)
+
+  proof reaches_itself(@steps, entry)
   position = @open.size
   @open.push(entry)
   @positions[entry] = position
@@ -69,11 +123,24 @@ fn Search.open_entry(edit self, entry: Int, targets: Map<Int, List<Int>>) {
 // Follows the newest pending step, which leaves from the last group. A step to a new entry stays
 // pending until that entry has been searched.
 fn Search.follow_step(edit self, targets: Map<Int, List<Int>>) {
+  proved require @is_valid(), lists_targets(@steps, targets), @last_group_has_pending_step()
+  claim @is_valid(), @continues(old self)
+
   step = @pending[@pending.size - 1]
+  proof open_entries_reach_target(self)
   position = @positions.get(step.to) else return @open_entry(step.to, targets)
   if not @components.has(step.to) {
     // The step may close a loop, so all the groups from its target's onward become one.
-    while @roots.last() is some(root) and root > position { _ = @roots.pop() }
+    spec before = self
+    while @roots.last() is some(root) and root > position {
+      invariant identical(self, Search { ..before, roots: @roots })
+      invariant @roots.size <= before.roots.size and @roots == before.roots[..@roots.size]
+      invariant every k in @roots.size..before.roots.size { before.roots[k] > position }
+
+      _ = @roots.pop()
+    }
+
+    proof joined_groups_form_path(before, self, position)
   }
 
   _ = @pending.pop()
@@ -81,8 +148,22 @@ fn Search.follow_step(edit self, targets: Map<Int, List<Int>>) {
 
 // Makes a component of the last group, all of whose steps have been followed.
 fn Search.close_group(edit self) {
+  proved require @is_valid(), @roots.size > 0, not @last_group_has_pending_step()
+  claim @is_valid(), @continues(old self)
+
+  spec before = self
   root = @roots.pop() else panic("the caller saw a group")
-  for entry in @open[root..] { @components[entry] = @component_count }
+  put_all(edit @components, @open[root..], @component_count)
   @open.truncate(root)
   @component_count += 1
+  proof closing_keeps_valid(before, self, root)
+}
+
+fn put_all(edit components: Map<Int, Int>, entries: [Int], number: Int) {
+  claim every entry: Int {
+    components.get(entry)
+      == if entries.has(entry) { some(number) } else { (old components).get(entry) }
+  }
+
+  for entry in entries { components[entry] = number }
 }
