@@ -1,0 +1,99 @@
+// Reads one line of the input (the three forms, and R1).
+import ./pages { Locator }
+
+const max_levels = 6
+const blanks = ascii_set(" \t")
+const escapable = ascii_set(`\|>@#`)
+
+pub data Level { heading: Text, key: Text? = none }
+
+pub table ReferenceKind | label: Str {
+  see                   | "See"
+  see_also              | "See also"
+}
+
+pub type Content = locators(List<Locator>) | reference(ReferenceKind, target: List<Text>)
+pub data Line { path: List<Level>, content: Content }
+pub data Malformed {}
+
+// Takes a line without its ending. Returns none for a blank line or a comment.
+pub fn parse_line(bytes: [u8]) -> Line? {
+  if bytes.any(byte => byte < ' ' and byte != '\t') { fail Malformed {} }
+  text = (bytes.utf8() else fail Malformed {}).trim_chars(blanks)
+  if text.is_empty() or text.starts_with("#") { return none }
+
+  (path, some(content)) = cut_unescaped(text, '|') else fail Malformed {}
+  Line { path: split_path(path).map(level => parse_level(level)), content: parse_content(content) }
+}
+
+fn parse_level(text: Str) -> Level {
+  (heading, key) = cut_unescaped(text, '@')
+  Level {
+    heading: parse_name(heading),
+    key: if key is some(name) { parse_name(name) } else { none },
+  }
+}
+
+fn parse_content(text: Str) -> Content {
+  after_see = strip_word(text, "see") else return :locators(parse_locators(text))
+  if strip_word(after_see, "also") is some(target) {
+    :reference(:see_also, parse_target(target))
+  } else {
+    :reference(:see, parse_target(after_see))
+  }
+}
+
+fn parse_locators(text: Str) -> List<Locator> {
+  text.split(',').map(part => pages.parse_locator(part.trim_chars(blanks)) else fail Malformed {})
+}
+
+fn parse_target(text: Str) -> List<Text> { split_path(text).map(heading => parse_name(heading)) }
+
+// Reads a heading or a key: undoes its escapes, and leaves just one space between its words.
+fn parse_name(written: Str) -> Text {
+  var rest = written.trim_chars(blanks), name = ""
+  if rest.is_empty() { fail Malformed {} }
+  while rest.bytes.find_where(byte => byte is ' ' | '\t' | '\\' | '|' | '>' | '@') is some(at) {
+    name.add(rest[..at])
+    if blanks.has(rest[at]) {
+      name.push(' ')
+      rest = rest[at..].trim_start_chars(blanks)
+    } else if rest[at] == '\\' and rest.get(at + 1) is some(next) and escapable.has(next) {
+      name.add(rest[at + 1..at + 2])
+      rest = rest[at + 2..]
+    } else {
+      fail Malformed {}
+    }
+  }
+
+  name + rest
+}
+
+fn split_path(text: Str) -> List<Str> {
+  var levels = List<Str>(), rest: Str? = text
+  while rest is some(remaining) {
+    if levels.size == max_levels { fail Malformed {} }
+    (level, after) = cut_unescaped(remaining, '>')
+    levels.push(level)
+    rest = after
+  }
+
+  levels
+}
+
+// Returns what follows the text's first word, if that's `word`.
+fn strip_word(text: Str, word: Str) -> Str? {
+  rest = try text.trim_start_chars(blanks).strip_prefix(word)
+  if rest.is_empty() or blanks.has(rest[0]) { rest } else { none }
+}
+
+// Like `Str.cut`, but it passes over a mark that's escaped.
+fn cut_unescaped(text: Str, mark: Ascii) -> (Str, Str?) {
+  var at = 0
+  while at < text.size {
+    if text[at] == mark { return (text[..at], text[at + 1..]) }
+    at += if text[at] == '\\' { 2 } else { 1 }
+  }
+
+  (text, none)
+}

@@ -1,0 +1,90 @@
+fn path_of(line: Str) -> List<Level> { (parse_line(line) else panic("it was ignored")).path }
+
+fn content_of(line: Str) -> Content { (parse_line(line) else panic("it was ignored")).content }
+
+test "blank lines and comments are ignored, whatever marks they have" {
+  expect parse_line(each("", " \t ", "#", " \t# a | 1", `# \x | > @`)) is none
+}
+
+test "a path has levels, each with an optional key" {
+  expect path_of("a@k>b > c @ é|1")
+    == [Level { heading: "a", key: "k" }, Level { heading: "b" }, Level { heading: "c", key: "é" }]
+  expect path_of("1>2>3>4>5>6|1").size == 6
+}
+
+test "spaces and tabs are dropped around a name, and become one space inside it" {
+  expect path_of("\t a \t b  c\t@ d\te | 1") == [Level { heading: "a b c", key: "d e" }]
+}
+
+test "a backslash makes a mark literal" {
+  expect path_of(`\#a\\\|\>\@ #b\\@k\\>c\\|1`)
+    == [Level { heading: `#a\|>@ #b\`, key: `k\` }, Level { heading: `c\` }]
+}
+
+test "locators are separated by commas" {
+  expect content_of("a |\t9 ,321-8,\t2–3 ") == :locators([
+    Locator { first: 9, last: 9 },
+    Locator { first: 321, last: 328 },
+    Locator { first: 2, last: 3 },
+  ])
+}
+
+test content_of {
+  "a | see b"             => :reference(:see, ["b"])
+  "a|see\t also \tb  c>d" => :reference(:see_also, ["b c", "d"])
+  "a | see alsop"         => :reference(:see, ["alsop"])
+  "a | see Also b"        => :reference(:see, ["Also b"])
+  "a | see also>b"        => :reference(:see, ["also", "b"])
+  "a | see also also"     => :reference(:see_also, ["also"])
+  `a | see 1, \@2`        => :reference(:see, ["1, @2"])
+}
+
+test "a line that has none of the forms is malformed" {
+  expect parse_line(
+    each(
+      "a",
+      "a | 1 | 2",
+      "a | see b | c",
+      "a | See b",
+      "a | seeb",
+      "a | 1 2",
+      "a | 1 # b",
+      "a @ b @ c | 1",
+      "a | see b @ c",
+    )
+  ) fails Malformed {}
+}
+
+test "nothing may be empty" {
+  expect parse_line(
+    each(
+      "| 1",
+      "a |",
+      "a > | 1",
+      "> a | 1",
+      "a @ | 1",
+      "@ k | 1",
+      "a | 1,",
+      "a | 1,,2",
+      "a | see",
+      "a | see also",
+      "a | see also > b",
+      "a | see b >",
+    )
+  ) fails Malformed {}
+}
+
+test "any other backslash is malformed" {
+  expect parse_line(
+    each(`a\b | 1`, `a\ | 1`, `a\é | 1`, `a \| 1`, `a | see b\`, `a | 1\,2`)
+  ) fails Malformed {}
+}
+
+test "a seventh level is malformed, in a target too" {
+  expect parse_line(each("1>2>3>4>5>6>7 | 1", "a | see 1>2>3>4>5>6>7")) fails Malformed {}
+}
+
+test "control characters and invalid UTF-8 are malformed, even in a comment" {
+  byte: u8 = each(0, 0x0b, 0x0c, 0x0d, 0x1f, 0x80, 0xc3, 0xff)
+  expect parse_line(concat([each("", "# ", "a | see b"), [byte]])) fails Malformed {}
+}
