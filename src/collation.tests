@@ -1,0 +1,48 @@
+fn ascends(order: Order, texts: [Str]) -> Bool {
+  every i in 1..texts.size { sort_form(texts[i - 1], order) < sort_form(texts[i], order) }
+}
+
+test "the spec's example, in both orders" {
+  expect ascends(:word, ["New", "New, Zoe", "New Deal", "Newark"])
+  expect ascends(:letter, ["New", "New, Zoe", "Newark", "New Deal"])
+}
+
+test "words compare by code point, and only ASCII is lowercased" {
+  expect ascends(each(Order.all), ["?!", "10", "9", "a", "Z", "É", "é", "ｚ", "😀"])
+}
+
+test "punctuation, empty words and empty parts make no difference" {
+  order = each(Order.all)
+  expect sort_form("(,O'Neil -. Jr., (-) x) ,", order) == sort_form("oneil jr,x", order)
+}
+
+// R6, word for word. Lists compare item by item with a prefix first, as R7 asks.
+fn plain_form(text: Str, order: Order) -> List<List<List<Char>>> {
+  parts = text.replace("(", ",").split(',').map(part => {
+    words = part.replace("-", " ")
+      .lower_ascii()
+      .split(' ')
+      .map(word => word.char_list().filter(c => c is 'a'..='z' | '0'..='9' or Int(c) > 127))
+      .filter(word => not word.is_empty())
+    if order == :letter and not words.is_empty() { [words.flatten()] } else { words }
+  })
+
+  parts.filter(part => not part.is_empty())
+}
+
+const pieces: List<Text> = ["a", "A", "b", "1", "é", " ", "-", ",", "(", ")", "–"]
+type Piece = Int where 0 <= it < 11
+
+test "sort forms compare as the plain ones do" (
+  shared: List<Piece>,
+  a: List<Piece>,
+  b: List<Piece>,
+  order: Order,
+) {
+  left = (shared + a).map(piece => pieces[piece]).join("")
+  right = (shared + b).map(piece => pieces[piece]).join("")
+  expect (sort_form(left, order) < sort_form(right, order))
+    == (plain_form(left, order) < plain_form(right, order))
+  expect (sort_form(left, order) == sort_form(right, order))
+    == (plain_form(left, order) == plain_form(right, order))
+}
