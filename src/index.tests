@@ -1,0 +1,76 @@
+fn index_of(input: [u8]) -> Text { format(input, Options {}) }
+
+test index_of {
+  ""                                 => ""
+  "\u{feff}"                         => ""
+  "\n# nothing\r\n \t\n"             => ""
+  "\u{feff}# note\r\nb | 2\r\na | 1" => "a, 1\nb, 2\n"
+  "a | 1\n\u{feff}a | 2"             => "a, 1\n\u{feff}a, 2\n"
+  "tea | 321-5, 324-328, 329"        => "tea, 321–28, 329\n"
+  "a>b>c>d>e>f | 1"                  => "a\n  b\n    c\n      d\n        e\n          f, 1\n"
+}
+
+test "a key holds everywhere, even if it's given on an ancestor or a later line" {
+  expect index_of("a | 1\nb | 2\na @ c > x | 3") == "b, 2\na, 1\n  x, 3\n"
+  expect index_of("a @ k  k | 1\na @ k k | 2") == "a, 1, 2\n"
+}
+
+test "targets print once each, in the order of their lines in the index" {
+  expect index_of("x | see a\nx | see b > c\nx | see b\nx | see a\na @ z | 1\nb > c | 2")
+    == "b\n  c, 2\nx. See b; b: c; a\na, 1\n"
+}
+
+test "the period before a reference is left out only if the line ends in one" {
+  expect index_of("Jr. | see a\nSr. | 1\nSr. | see also a\na | see also Jr.")
+    == "a. See also Jr.\nJr. See a\nSr., 1. See also a\n"
+}
+
+test "an entry with see may have subentries, and chains print as written" {
+  expect index_of("a | see b\nb | see a > c\na > c | 1") == "a. See b\n  c, 1\nb. See a: c\n"
+}
+
+test "see also is never a step" {
+  expect index_of("a | see b\nb | see also a") == "a. See b\nb. See also a\n"
+}
+
+test "lines are numbered from 1, counting all of them" {
+  expect index_of("\n# note\r\n\r\na | 1\nb\nc") fails Problem.malformed(5)
+}
+
+test "a CR ends a line only before an LF" {
+  expect index_of(each("a | 1\r", "a | 1\r\r\n", "a | 1\rb | 2\n")) fails Problem.malformed(1)
+}
+
+test "a conflict is reported at the line that first completes one" {
+  (first, second) = each(
+    ("a @ x | 1", "a @ X | 1"),
+    ("a @ x > b | 1", "a @ y > c | 1"),
+    ("a | see z", "a | 1"),
+    ("a | 1", "a | see z"),
+    ("a | see z", "a | see also z"),
+    ("a | see also z", "a | see z"),
+    ("a | 1", "a @ k > b | see also a>b"),
+  )
+
+  expect index_of("{first}\nz | 1\n{second}\nz | see a") fails Problem.conflict(3)
+}
+
+test "a target creates nothing" {
+  expect index_of("a | see b\nb | see also a > c\nc | see d") fails Problem.unknown_target(2)
+}
+
+test "circular entries are listed in index order, as targets" {
+  expect index_of("a | see a") fails Problem.circular(["a"])
+  expect index_of(
+    "b | see c > d\nc > d | see a\na @ z | see b\na | see e\ne | 1\nf | see a"
+  ) fails Problem.circular(["b", "c: d", "a"])
+}
+
+test "only the first kind of problem is reported, wherever its line is" {
+  circular = "a | see a"
+  unknown = "{circular}\nb | see nothing"
+  conflict = "{unknown}\nb | 1"
+  expect index_of(unknown) fails Problem.unknown_target(2)
+  expect index_of(conflict) fails Problem.conflict(3)
+  expect index_of("{conflict}\nb | 0") fails Problem.malformed(4)
+}
