@@ -8,7 +8,7 @@ import ./pages { Locator, RangeStyle }
 
 const byte_order_mark: Str = "\u{feff}"
 
-pub data Options { order: Order = :word, ranges: RangeStyle = :chicago }
+pub data Options { order: Order, ranges: RangeStyle }
 
 // If several kinds apply, the first is the one reported.
 pub type Problem =

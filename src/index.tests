@@ -1,4 +1,4 @@
-fn index_of(input: [u8]) -> Text { format(input, Options {}) }
+fn index_of(input: [u8]) -> Text { format(input, Options { order: :word, ranges: :chicago }) }
 
 test index_of {
   ""                                 => ""
