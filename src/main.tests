@@ -1,5 +1,7 @@
 // These tests run the real main on a simulated machine.
+import random
 import server/scenarios { CommandResult, main_host, run_command, start_command }
+import ./model
 
 const book: Str = """
   dogs > breeds > pugs | 8
@@ -115,4 +117,73 @@ test "a reader that goes away ends the tool with 141" with scenarios {
     process.close_output()
     expect process.wait_for_exit(1m) == 141
   })
+}
+
+type Lines = List<model.Line> where it.size <= 24
+
+test "the whole result matches the model's" (lines: Lines, by_letter: Bool) with scenarios {
+  arguments = if by_letter { "--ranges full --order letter" } else { "--ranges full" }
+  with_tool(() => {
+    for tried in [lines, model.valid_lines(lines), model.valid_lines(lines, allow_circular: true)] {
+      expect run_command(arguments, model.input_of(tried))
+        == match model.outcome(tried, by_letter) {
+          :printed(output) => prints(output)
+          :refused(stderr) => CommandResult { exit_code: 4, stderr }
+        }
+    }
+  })
+}
+
+test "P5: shuffling or repeating valid lines never changes the output" (
+  lines: Lines,
+  seed: u64,
+  options: index.Options,
+) {
+  valid = model.valid_lines(lines)
+  var rng = random.new(seed), changed = List<model.Line>()
+  for line in valid { changed.grow_by(1 + rng.below(3), line) }
+  rng.shuffle(edit changed)
+  expect index.format(model.input_of(changed), options)
+    == index.format(model.input_of(valid), options)
+}
+
+fn is_index_or_listed_failure(result: CommandResult) -> Bool {
+  if result.exit_code == 0 { return result.stderr == "" }
+  messages = match result.exit_code {
+    1 => ["malformed: line "]
+    4 => ["conflict: line ", "unknown target: line ", "circular: "]
+    else => return false
+  }
+
+  result.stdout == "" and messages.any(message => result.stderr.starts_with(message))
+}
+
+// Each edit puts a piece of the markup, or any byte, in place of a few bytes of a valid input.
+const pieces: List<Text> = [
+  "", "\n", "\r", " ", "\\", "|", ">", "@", "#", ",", "-", "–", "0", "999999", "see ", "also ",
+]
+
+type Piece = Int where 0 <= it < 16
+type Removed = Int where 0 <= it <= 3
+type Insertion = piece(Piece) | byte(u8)
+
+test "P6: damaged input gives an index or a listed failure" (edits: List<(u8, Removed, Insertion)>)
+    with scenarios {
+  var input = concat(["\u{feff}# é\r\nA\\>B @ k | 321–8\n", book])
+  with_tool(() => {
+    for (position, removed, insertion) in edits {
+      at = Int(position) % (input.size + 1)
+      inserted = match insertion {
+        :piece(piece) => copy pieces[piece].bytes
+        :byte(byte) => [byte]
+      }
+
+      input = concat([input[..at], inserted, input[min(at + removed, input.size)..]])
+      expect is_index_or_listed_failure(run_command("", input))
+    }
+  })
+}
+
+test "P6: any bytes give an index or a listed failure" (input: List<u8>) with scenarios {
+  with_tool(() => { expect is_index_or_listed_failure(run_command("", input)) })
 }
