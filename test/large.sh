@@ -1,0 +1,42 @@
+#!/bin/sh
+# Runs the built program, $PROGRAM, on long chains and on inputs near the size limit.
+set -eu
+export LC_ALL=C
+
+# P6: a chain of 100,000 steps prints as written.
+awk 'BEGIN { for (i = 0; i < 100000; i++) printf "e%06d | see e%06d\n", i, i + 1 }' > chain
+{ cat chain; echo 'e100000 | 1'; } | "$PROGRAM" > out
+{ sed 's/ | see/. See/' chain; echo 'e100000, 1'; } | cmp - out
+
+# When the end of the chain leads back to its middle, just the second half is circular.
+code=0
+{ cat chain; echo 'e100000 | see e050000'; } | "$PROGRAM" > out 2> err || code=$?
+[ "$code" = 4 ]
+[ ! -s out ]
+awk 'BEGIN { for (i = 50000; i <= 100000; i++) printf "circular: e%06d\n", i }' | cmp - err
+
+# Steps in both directions, along a chain that fills the input.
+awk 'BEGIN { for (i = 0; i < 465000; i++) printf "%06d|see %06d\n%06d|see %06d\n", i, i + 1, i + 1, i }' > in
+code=0
+"$PROGRAM" in > out 2> err || code=$?
+[ "$code" = 4 ]
+awk 'BEGIN { for (i = 0; i <= 465000; i++) printf "circular: %06d\n", i }' | cmp - err
+
+# Over five million entries, six levels deep and in descending order.
+awk 'BEGIN { for (i = 882999; i >= 0; i--) printf "%06d>a>b>c>d>e|1\n", i }' | "$PROGRAM" > out
+awk 'BEGIN {
+  for (i = 0; i < 883000; i++) printf "%06d\n  a\n    b\n      c\n        d\n          e, 1\n", i
+}' | cmp - out
+
+# One line with every page twice, in descending order.
+awk 'BEGIN { printf "a|1"; for (i = 999999; i > 0; i--) printf ",%d,%d", i, i }' | "$PROGRAM" > out
+awk 'BEGIN { printf "a"; for (i = 1; i <= 999999; i++) printf ", %d", i; print "" }' | cmp - out
+
+# One entry with 600,000 targets.
+awk 'BEGIN { for (i = 599999; i >= 0; i--) printf "a|see also %06d\n%06d|1\n", i, i }' | "$PROGRAM" > out
+awk 'BEGIN {
+  for (i = 0; i < 600000; i++) printf "%06d, 1\n", i
+  printf "a. See also 000000"
+  for (i = 1; i < 600000; i++) printf "; %06d", i
+  print ""
+}' | cmp - out
