@@ -63,7 +63,6 @@ fn find_components(steps: [Step]) -> Map<Int, Int> {
     search.open_entry(step.from, targets)
     while search.roots.last() is some(root) {
       invariant search.steps == steps, search.is_valid()
-      invariant every done in steps[..at + 1] { search.positions.has(done.from) }
 
       if search.pending.last() is some(next) and next.position >= root {
         search.follow_step(targets)
@@ -132,13 +131,7 @@ fn Search.follow_step(edit self, targets: Map<Int, List<Int>>) {
   if not @components.has(step.to) {
     // The step may close a loop, so all the groups from its target's onward become one.
     spec before = self
-    while @roots.last() is some(root) and root > position {
-      invariant identical(self, Search { ..before, roots: @roots })
-      invariant @roots.size <= before.roots.size and @roots == before.roots[..@roots.size]
-      invariant every k in @roots.size..before.roots.size { before.roots[k] > position }
-
-      _ = @roots.pop()
-    }
+    while @roots.last() is some(root) and root > position { _ = @roots.pop() }
 
     proof joined_groups_form_path(before, self, position)
   }
@@ -146,17 +139,16 @@ fn Search.follow_step(edit self, targets: Map<Int, List<Int>>) {
   _ = @pending.pop()
 }
 
-// Makes a component of the last group, all of whose steps have been followed.
+// Makes a component of the last group. All of its steps have been followed, and each stays inside
+// it or leads to an earlier component.
 fn Search.close_group(edit self) {
   proved require @is_valid(), @roots.size > 0, not @last_group_has_pending_step()
   claim @is_valid(), @continues(old self)
 
-  spec before = self
   root = @roots.pop() else panic("the caller saw a group")
   put_all(edit @components, @open[root..], @component_count)
   @open.truncate(root)
   @component_count += 1
-  proof closing_keeps_valid(before, self, root)
 }
 
 fn put_all(edit components: Map<Int, Int>, entries: [Int], number: Int) {

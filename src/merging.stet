@@ -22,6 +22,8 @@ pub fn merge(take locators: List<Locator>) -> List<Locator> {
   locators.sort_by_int(locator => locator.first)
   var merged = List<Locator>()
   for at, locator in locators {
+    // What's merged so far ascends, and what's left starts no earlier, so only the last can
+    // overlap.
     invariant every later in 0..merged.size {
       every earlier in 0..later { merged[earlier].last < merged[later].first }
     }

@@ -15,11 +15,7 @@ proof fn walk_reaches(steps: [Step], walk: Walk, from: Int, to: Int) {
   claim reaches(steps, from, to)
 }
 
-proof fn reaches_itself(steps: [Step], entry: Int) {
-  claim reaches(steps, entry, entry)
-
-  walk_reaches(steps, Walk { steps: 0 }, entry, entry)
-}
+proof fn reaches_itself(steps: [Step], entry: Int) { claim reaches(steps, entry, entry) }
 
 proof fn step_reaches(steps: [Step], step: Step) {
   require steps.has(step)
@@ -57,7 +53,6 @@ proof fn reaches_through(steps: [Step], from: Int, via: Int, to: Int) {
     }
   } by {
     walks_join(steps, first.steps, second.steps, from, via, to)
-    walk_reaches(steps, Walk { steps: first.steps + second.steps }, from, to)
   }
 }
 
@@ -244,42 +239,6 @@ proof fn joined_groups_form_path(before: Search, after: Search, position: Size) 
       if is_no_earlier(after.roots, i, j) { reaches(after.steps, from, to) }
     }
   } by {
-    prove is_no_earlier(before.roots, i, j) or is_no_earlier(before.roots, position, j)
     reaches_through(before.steps, from, before.open[position], to)
   }
-}
-
-// The last group's entries reach one another, and its steps stay inside it or lead to components.
-proof fn closing_keeps_valid(before: Search, after: Search, root: Size) {
-  require before.is_valid(), not before.last_group_has_pending_step()
-  require before.roots == after.roots + [root], after.open == before.open[..root]
-  require after.steps == before.steps, after.pending == before.pending
-  require identical(after.positions, before.positions)
-  require after.component_count == before.component_count + 1
-  require every entry: Int {
-    after.components.get(entry)
-      == if before.open[root..].has(entry) {
-        some(before.component_count)
-      } else {
-        before.components.get(entry)
-      }
-  }
-
-  claim after.is_valid()
-
-  prove every entry: Int {
-    before.open[root..].has(entry)
-      == (before.positions.has(entry)
-        and not before.components.has(entry)
-        and before.positions[entry] >= root)
-  }
-
-  prove every step in before.pending { step.position < root }
-  prove after.has_right_positions()
-  prove after.has_right_roots()
-  prove after.has_right_pending()
-  prove after.groups_form_path()
-  prove after.accounts_for_steps()
-  prove never_ascends(after.steps, after.components)
-  prove are_connected(after.steps, after.components)
 }
