@@ -13,3 +13,17 @@
 4. No reader is sent to an entry that isn't in the index.
 5. The order of the lines, and repeating them, never changes the index.
 6. Any input gives either the whole index, or one listed failure and no output.
+
+## Other rules that a user would notice
+- Any argument that starts with `-`, apart from `-` and the two options, is an unknown option. That
+  includes `--help`, `--` and `--order=word`. Name such a file as `./-x`.
+- An empty FILE, or a path that goes through a file, is `missing`. A folder is `unreadable`, and
+  standard input that can't be read is `unreadable: -`.
+- The byte order mark counts toward the size limit. Anywhere but at the very start, it's an ordinary
+  character.
+- A CR that no LF follows is malformed, even at the end of the input.
+- `see` and `see also` have to be in lower case.
+- An entry may have several `see` targets, and each is a step. A `see` to the entry itself is
+  circular, and not a conflict.
+- Keys are compared as written, after R1, so `a @ x` and `a @ X` conflict though they sort alike.
+- If the reader of the output goes away, the program ends quietly with 141.
