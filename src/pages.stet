@@ -9,6 +9,9 @@ pub type RangeStyle = chicago | minimal | full
 
 // Reads a page or a range, with no spaces around it.
 pub fn parse_locator(text: Str) -> Locator? {
+  // **R3.** It reads each way to write a locator as that locator, and refuses everything else.
+  claim every locator: Locator { (result == locator) == is_written_as(locator, text) }
+
   (start_digits, end_digits) = if text.has('-') { text.cut('-') } else { text.cut_text("–") }
   first = try parse_page(start_digits)
   last = if end_digits is some(digits) { try expand(first, digits) } else { first }
@@ -31,6 +34,14 @@ spec fn expands_to(start: Page, digits: [u8], end: Page) -> Bool {
     and end > start
 }
 
+// R3: the text is the page, or the range's start, a dash and digits that expand to its end.
+spec fn is_written_as(locator: Locator, text: [u8]) -> Bool {
+  after_start = text.strip_prefix(decimal(locator.first)) else return false
+  if locator.first == locator.last { return after_start.size == 0 }
+  digits = (after_start.strip_prefix("-") else after_start.strip_prefix("–")) else return false
+  expands_to(locator.first, digits, locator.last)
+}
+
 // A page has only one spelling, so an expansion gives exactly the end's digits.
 proof fn expansion_spells_end(start: Page, digits: [u8], end: Page) {
   claim if expands_to(start, digits, end) { expanded(decimal(start), digits) == decimal(end) }
@@ -43,6 +54,9 @@ fn is_number(digits: [u8]) -> Bool {
 }
 
 fn parse_page(digits: [u8]) -> Page? {
+  claim every page: Page { (result == page) == (digits == decimal(page)) }
+
+  proof one_decimal(digits)
   if not is_number(digits) { return none }
   Page.of(try digits.parse_digits(10))
 }
@@ -59,9 +73,45 @@ fn expand(start: Page, digits: [u8]) -> Page? {
   if end > start { end } else { none }
 }
 
+// R5: the end from its first digit that differs from the start, which is as long.
+spec fn changed_part(start: [u8], end: [u8]) -> [u8] {
+  decreases end.size
+
+  if start.size > 0 and end.size > 0 and start[0] == end[0] {
+    changed_part(start[1..], end[1..])
+  } else {
+    end
+  }
+}
+
+// R5, in the spec's own words.
+spec fn printed_end(style: RangeStyle, start: Page, end: Page) -> [u8] {
+  whole = decimal(end)
+  if style == :full or decimal(start).size != whole.size { return whole }
+
+  changed = changed_part(decimal(start), whole)
+  if style == :minimal { return changed }
+  if start < 100 or start % 100 == 0 { return whole }
+  if 1 <= start % 100 <= 9 { return changed }
+
+  last_two = whole[whole.size - 2..]
+  if changed.size > last_two.size { changed } else { last_two }
+}
+
+proof fn changed_part_begins_at(start: [u8], end: [u8], at: Int) {
+  require 0 <= at < start.size, at < end.size, start[..at] == end[..at], start[at] != end[at]
+  decreases at
+  claim changed_part(start, end) == end[at..]
+
+  if at > 0 { changed_part_begins_at(start[1..], end[1..], at - 1) }
+}
+
 // Returns the digits to print after a range's dash.
 pub fn abbreviate(style: RangeStyle, start: Page, end: Page) -> Text {
   require start < end
+
+  // **R5.** Each style keeps exactly the digits that the spec gives it.
+  claim result == printed_end(style, start, end)
 
   // **P1.** In every style, the digits expand to exactly the end.
   claim expands_to(start, result, end)
@@ -80,6 +130,7 @@ pub fn abbreviate(style: RangeStyle, start: Page, end: Page) -> Text {
   if start_digits.size != end_digits.size { return end_digits }
 
   unchanged = start_digits.bytes.common_prefix(end_digits.bytes).size
+  proof changed_part_begins_at(start_digits, end_digits, unchanged)
   dropped = match style {
     :full => 0
     :minimal => unchanged
@@ -91,6 +142,17 @@ pub fn abbreviate(style: RangeStyle, start: Page, end: Page) -> Text {
   end_digits[dropped..]
 }
 
+// A page by itself, or a range's start, an en dash and the digits that R5 keeps of its end.
+pub spec fn Locator.spelling(self, style: RangeStyle) -> [u8] {
+  if @first == @last { return decimal(@first) }
+  decimal(@first) + "–" + printed_end(style, @first, @last)
+}
+
 pub fn Locator.printed(self, style: RangeStyle) -> Text {
+  claim result == @spelling(style)
+
+  // **Rule 1.** A reader who expands a printed range gets the pages that the indexer meant.
+  claim is_written_as(self, result)
+
   if @first == @last { "{@first}" } else { "{@first}–{abbreviate(style, @first, @last)}" }
 }
