@@ -29,6 +29,10 @@ pub fn circular_entries(steps: [Step]) -> Set<Int> {
   // **P4.** An entry is given exactly when one or more steps lead from it back to it.
   claim every entry: Int { result.has(entry) == is_circular(steps, entry) }
 
+  // Every call gives that answer, unless it runs out of memory.
+  claim terminates
+  claim never panics
+
   components = find_components(steps)
   var circular = Set<Int>()
   for at, step in steps {
@@ -63,6 +67,7 @@ fn find_components(steps: [Step]) -> Map<Int, Int> {
     search.open_entry(step.from, targets)
     while search.roots.last() is some(root) {
       invariant search.steps == steps, search.is_valid()
+      decreases (search.steps_to_new_entries(), search.stacked())
 
       if search.pending.last() is some(next) and next.position >= root {
         search.follow_step(targets)
@@ -123,7 +128,7 @@ fn Search.open_entry(edit self, entry: Int, targets: Map<Int, List<Int>>) {
 // pending until that entry has been searched.
 fn Search.follow_step(edit self, targets: Map<Int, List<Int>>) {
   proved require @is_valid(), lists_targets(@steps, targets), @last_group_has_pending_step()
-  claim @is_valid(), @continues(old self)
+  claim @is_valid(), @continues(old self), @is_nearer_the_end(old self)
 
   step = @pending[@pending.size - 1]
   proof open_entries_reach_target(self)
@@ -143,7 +148,7 @@ fn Search.follow_step(edit self, targets: Map<Int, List<Int>>) {
 // it or leads to an earlier component.
 fn Search.close_group(edit self) {
   proved require @is_valid(), @roots.size > 0, not @last_group_has_pending_step()
-  claim @is_valid(), @continues(old self)
+  claim @is_valid(), @continues(old self), @is_nearer_the_end(old self)
 
   root = @roots.pop() else panic("the caller saw a group")
   put_all(edit @components, @open[root..], @component_count)
@@ -155,6 +160,11 @@ fn put_all(edit components: Map<Int, Int>, entries: [Int], number: Int) {
   claim every entry: Int {
     components.get(entry)
       == if entries.has(entry) { some(number) } else { (old components).get(entry) }
+  }
+
+  claim components.size >= (old components).size
+  claim if any entry in entries { not (old components).has(entry) } {
+    components.size > (old components).size
   }
 
   for entry in entries { components[entry] = number }

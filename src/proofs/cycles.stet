@@ -145,6 +145,7 @@ spec fn Search.is_valid(self) -> Bool {
     and @accounts_for_steps()
     and never_ascends(@steps, @components)
     and are_connected(@steps, @components)
+    and @component_count <= @components.size
 }
 
 // Each entry that has been met is either open or in a component.
@@ -204,6 +205,21 @@ spec fn Search.last_group_has_pending_step(self) -> Bool {
 // It's a search of the same steps, and has forgotten no entry.
 spec fn Search.continues(self, earlier: Search) -> Bool {
   @steps == earlier.steps and every entry, _ in earlier.positions { @positions.has(entry) }
+}
+
+// ## Why the search ends
+
+spec fn Search.steps_to_new_entries(self) -> Int {
+  @steps.count(step => not @positions.has(step.to))
+}
+
+spec fn Search.stacked(self) -> Int { @pending.size + @roots.size }
+
+// A move either meets a new entry, or takes something off a stack and puts nothing on.
+spec fn Search.is_nearer_the_end(self, earlier: Search) -> Bool {
+  @steps_to_new_entries() < earlier.steps_to_new_entries()
+    or (@steps_to_new_entries() == earlier.steps_to_new_entries()
+      and @stacked() < earlier.stacked())
 }
 
 // ## Each move keeps the invariant
