@@ -1,3 +1,5 @@
+import ./model_markup { Reading, Span }
+
 fn path_of(line: Str) -> List<Level> { (parse_line(line) else panic("it was ignored")).path }
 
 fn content_of(line: Str) -> Content { (parse_line(line) else panic("it was ignored")).content }
@@ -87,4 +89,50 @@ test "a seventh level is malformed, in a target too" {
 test "control characters and invalid UTF-8 are malformed, even in a comment" {
   byte: u8 = each(0, 0x0b, 0x0c, 0x0d, 0x1f, 0x80, 0xc3, 0xff)
   expect parse_line(concat([each("", "# ", "a | see b"), [byte]])) fails Malformed {}
+}
+
+// What the program makes of a line, in the model's terms.
+fn reading_of(bytes: [u8]) -> Reading {
+  parsed = parse_line(bytes) catch _ { return :malformed }
+  line = parsed else return :ignored
+  :line(model_markup.Line {
+    path: line.path.map(level => model_markup.Level { heading: level.heading, key: level.key }),
+    content: match line.content {
+      :locators(locators) =>
+        :pages(locators.map(each => Span { first: each.first, last: each.last }))
+      :reference(:see, target) => :see(target)
+      :reference(:see_also, target) => :see_also(target)
+    },
+  })
+}
+
+// Tries each way to put up to `count` of the pieces between `before` and `after`.
+fn check_all_fillings(before: Str, after: Str, pieces: [Str], count: Int) {
+  line = before + after
+  expect (line, reading_of(line)) == (line, model_markup.read_line(line))
+  if count == 0 { return }
+  for piece in pieces { check_all_fillings(before + piece, after, pieces, count - 1) }
+}
+
+test "every short path or target is read as the model reads it" {
+  (before, after) = each(("", "|1"), ("a|see ", ""), ("1>2>3>4>5", "|see 1>2>3>4>5>6"))
+  check_all_fillings(before, after, ["é", " ", "\t", `\`, "|", ">", "@", "#"], 5)
+}
+
+test "every short list of locators is read as the model reads it" {
+  check_all_fillings("a|", "", ["0", "1", "28", "99999", "-", "–", ",", " ", "+"], 5)
+}
+
+test "every short reference is read as the model reads it" {
+  check_all_fillings("a|", "", ["see", "also", "See", " ", "\t", ">", "1"], 5)
+}
+
+test "each byte is read as the model reads it, wherever it stands" {
+  sample = each(` a b@k>\#é | 7, 321–8 `, "a|see also b>c", "a|see b", " # c")
+  for at in 0..=sample.size {
+    for byte in 0..256 {
+      line = concat([sample.bytes[..at], [u8(byte)], sample.bytes[at..]])
+      expect (line, reading_of(line)) == (line, model_markup.read_line(line))
+    }
+  }
 }

@@ -1,0 +1,89 @@
+// A slow, plain reader of the markup, written from the spec's words. It calls none of the
+// program's code.
+
+pub data Level { heading: Text, key: Text? }
+pub data Span { first: Int, last: Int }
+pub type Content = pages(List<Span>) | see(List<Text>) | see_also(List<Text>)
+pub data Line { path: List<Level>, content: Content }
+pub type Reading = ignored | malformed | line(Line)
+
+data Malformed {}
+
+// No line may hold a control character, so one can stand in for each escaped mark while the line
+// is split. The backslash has to come first.
+const stand_ins: List<(Text, Text)> = [
+  (`\`, "\u{1}"),
+  ("|", "\u{2}"),
+  (">", "\u{3}"),
+  ("@", "\u{4}"),
+  ("#", "\u{5}"),
+]
+
+// Takes a line without its ending.
+pub fn read_line(bytes: [u8]) -> Reading {
+  var text = (bytes.utf8() else return :malformed).replace("\t", " ")
+  if text.char_list().any(c => Int(c) < 0x20) { return :malformed }
+  if text.trim() == "" or text.trim().starts_with("#") { return :ignored }
+
+  for (mark, stand_in) in stand_ins { text = text.replace(`\` + mark, stand_in) }
+  [path, content] = text.split('|').list() else return :malformed
+  line = (Line {
+    path: levels(path).map(level => read_level(level)),
+    content: read_content(content),
+  }) catch _ {
+    return :malformed
+  }
+
+  :line(line)
+}
+
+fn levels(path: Str) -> List<Str> {
+  if path.count(">") >= 6 { fail Malformed {} }
+  path.split('>').list()
+}
+
+fn read_level(text: Str) -> Level {
+  match text.split('@').list() {
+    [heading] => Level { heading: read_name(heading), key: none }
+    [heading, key] => Level { heading: read_name(heading), key: read_name(key) }
+    else => fail Malformed {}
+  }
+}
+
+fn read_name(text: Str) -> Text {
+  var name = text.words().list().join(" ")
+  if name == "" or name.contains(`\`) or name.contains("@") { fail Malformed {} }
+  for (mark, stand_in) in stand_ins { name = name.replace(stand_in, mark) }
+  name
+}
+
+fn read_content(text: Str) -> Content {
+  words = text.words().list()
+  match words {
+    ["see", "also", ..] => :see_also(read_target(words[2..].join(" ")))
+    ["see", ..] => :see(read_target(words[1..].join(" ")))
+    else => :pages(text.split(',').map(locator => read_span(locator.trim())))
+  }
+}
+
+fn read_target(text: Str) -> List<Text> { levels(text).map(heading => read_name(heading)) }
+
+fn read_span(text: Str) -> Span {
+  match text.replace("–", "-").split('-').map(part => copy part) {
+    [page] => Span { first: read_page(page), last: read_page(page) }
+    [start, end] => {
+      first = read_page(start)
+      var last = read_page(end)
+      if end.size < start.size { last += first - first % 10.pow(end.size) }
+      if last <= first { fail Malformed {} }
+      Span { first, last }
+    }
+    else => fail Malformed {}
+  }
+}
+
+fn read_page(digits: Str) -> Int {
+  page = digits.to_int() else fail Malformed {}
+  if digits != "{page}" or not 1 <= page <= 999_999 { fail Malformed {} }
+  page
+}
