@@ -1,3 +1,5 @@
+import ./model
+
 fn ascends(order: Order, texts: [Str]) -> Bool {
   every i in 1..texts.size { sort_form(texts[i - 1], order) < sort_form(texts[i], order) }
 }
@@ -16,18 +18,8 @@ test "punctuation, empty words and empty parts make no difference" {
   expect sort_form("(,O'Neil -. Jr., (-) x) ,", order) == sort_form("oneil jr,x", order)
 }
 
-// R6, word for word. Lists compare item by item with a prefix first, as R7 asks.
 fn plain_form(text: Str, order: Order) -> List<List<List<Char>>> {
-  parts = text.replace("(", ",").split(',').map(part => {
-    words = part.replace("-", " ")
-      .lower_ascii()
-      .split(' ')
-      .map(word => word.char_list().filter(c => c is 'a'..='z' | '0'..='9' or Int(c) > 127))
-      .filter(word => not word.is_empty())
-    if order == :letter and not words.is_empty() { [words.flatten()] } else { words }
-  })
-
-  parts.filter(part => not part.is_empty())
+  model.sort_form(text, if order == :word { :word } else { :letter })
 }
 
 const pieces: List<Text> = ["a", "A", "b", "1", "é", " ", "-", ",", "(", ")", "–"]
@@ -45,4 +37,15 @@ test "sort forms compare as the plain ones do" (
     == (plain_form(left, order) < plain_form(right, order))
   expect (sort_form(left, order) == sort_form(right, order))
     == (plain_form(left, order) == plain_form(right, order))
+}
+
+test "each ASCII character is kept, dropped or a break, as in the plain form" {
+  order = each(Order.all)
+  texts = List.filled_by(96, at => "a{Char(u8(32 + at))}m")
+  for left in texts {
+    for right in texts + ["a", "am", "ab", "az"] {
+      expect (left, right, sort_form(left, order) < sort_form(right, order))
+        == (left, right, plain_form(left, order) < plain_form(right, order))
+    }
+  }
 }

@@ -1,7 +1,9 @@
 // These tests run the real main on a simulated machine.
 import random
 import server/scenarios { CommandResult, main_host, run_command, start_command }
+import ./books
 import ./model
+import ./model_markup
 
 const book: Str = """
   dogs > breeds > pugs | 8
@@ -119,32 +121,43 @@ test "a reader that goes away ends the tool with 141" with scenarios {
   })
 }
 
-type Lines = List<model.Line> where it.size <= 24
+// Runs the tool on standard input, and expects exactly what the model gives.
+fn check_against_model(input: [u8], options: model.Options) {
+  expect run_command("--order {options.order.name} --ranges {options.ranges.name}", input)
+    == match model.run(input, options) {
+      :printed(output) => prints(output)
+      :malformed(line_number) => refuses(1, "malformed: line {line_number}")
+      :conflict(line_number) => refuses(4, "conflict: line {line_number}")
+      :unknown_target(line_number) => refuses(4, "unknown target: line {line_number}")
+      :circular(names) => refuses(4, names.map(name => "circular: {name}").join("\n"))
+    }
+}
 
-test "the whole result matches the model's" (lines: Lines, by_letter: Bool) with scenarios {
-  arguments = if by_letter { "--ranges full --order letter" } else { "--ranges full" }
+type LineCount = Int where 0 <= it <= 40
+
+test "the whole result matches the model's" (seed: u64, count: LineCount, options: model.Options)
+    with scenarios {
+  var rng = random.new(seed)
   with_tool(() => {
-    for tried in [lines, model.valid_lines(lines), model.valid_lines(lines, allow_circular: true)] {
-      expect run_command(arguments, model.input_of(tried))
-        == match model.outcome(tried, by_letter) {
-          :printed(output) => prints(output)
-          :refused(stderr) => CommandResult { exit_code: 4, stderr }
-        }
+    for worst in books.Worst.all {
+      lines = books.random_book(edit rng, count, worst)
+      check_against_model(books.written(edit rng, lines), options)
     }
   })
 }
 
+// Each copy of a line is written in a way of its own, so this tries R1 and R3 as well.
 test "P5: shuffling or repeating valid lines never changes the output" (
-  lines: Lines,
   seed: u64,
+  count: LineCount,
   options: index.Options,
 ) {
-  valid = model.valid_lines(lines)
-  var rng = random.new(seed), changed = List<model.Line>()
+  var rng = random.new(seed), changed = List<model_markup.Line>()
+  valid = books.random_book(edit rng, count, :valid)
   for line in valid { changed.grow_by(1 + rng.below(3), line) }
   rng.shuffle(edit changed)
-  expect index.format(model.input_of(changed), options)
-    == index.format(model.input_of(valid), options)
+  expect index.format(books.written(edit rng, changed), options)
+    == index.format(books.written(edit rng, valid), options)
 }
 
 fn is_index_or_listed_failure(result: CommandResult) -> Bool {

@@ -1,164 +1,178 @@
-// A slow, plain index that's written from the spec's words, and generated lines to try it on. It
-// calls none of the program's code.
+// A slow, plain index that's written from the spec's words. It calls none of the program's code.
+import ./model_markup { Line, Span }
 
-// `rank` is a name's place under R6 and R7, worked out by hand. Names of equal rank tie.
-pub table Name | text: Str | word_rank: Int | letter_rank: Int {
-  comma        | "a, z"    | 0              | 0
-  spaced       | "a c"     | 1              | 2
-  lower        | "ab"      | 2              | 1
-  upper        | "A.B."    | 2              | 1
-}
+pub type Order = word | letter
+pub type Style = chicago | minimal | full
+pub data Options { order: Order = :word, ranges: Style = :chicago }
 
-pub type Start = Int where 95 <= it <= 125
-pub type Length = Int where 0 <= it <= 12
-pub data Path { top: Name, below: Name? }
-pub type Content = pages(Start, Length) | see(Path) | see_also(Path)
+pub type Outcome =
+  | printed(Text)
+  | malformed(line_number: Int)
+  | conflict(line_number: Int)
+  | unknown_target(line_number: Int)
+  | circular(names: List<Text>)
 
-// The key belongs to the path's top level.
-pub data Line { path: Path, key: Name?, content: Content }
+// An entry's headings.
+type Entry = List<Text>
 
-fn Path.names(self) -> List<Name> {
-  if @below is some(name) { [@top, name] } else { [@top] }
-}
-
-fn Path.joined(self, separator: Str) -> Text {
-  @names().map(name => copy name.text).join(separator)
-}
-
-pub fn input_of(lines: [Line]) -> Text {
-  var input = ""
-  for line in lines {
-    input.add(line.path.top.text)
-    if line.key is some(key) { input.add(" @ {key.text}") }
-    if line.path.below is some(name) { input.add(" > {name.text}") }
-    input.add(match line.content {
-      :pages(start, 0) => " | {start}\n"
-      :pages(start, length) => " | {start}-{start + length}\n"
-      :see(target) => " | see {target.joined(" > ")}\n"
-      :see_also(target) => " | see also {target.joined(" > ")}\n"
-    })
-  }
-
-  input
-}
-
-fn conflicts(a: Line, b: Line) -> Bool {
-  (a.path.top == b.path.top and a.key is not none and b.key is not none and a.key != b.key)
-    or (a.path == b.path and (a.content is :see(_)) != (b.content is :see(_)))
-    or a.content == :see_also(a.path)
-}
-
-fn Line.target(self) -> Path? {
-  match @content {
-    :pages(_, _) => none
-    :see(target) | :see_also(target) => target
-  }
-}
-
-fn sorted_entries(lines: [Line], by_letter: Bool) -> List<Path> {
-  var entries = List<Path>()
-  for line in lines {
-    entries.push_unique(line.path)
-    entries.push_unique(Path { top: line.path.top, below: none })
-  }
-
-  entries.sorted_by(entry => {
-    var forms = entry.names()
-    for line in lines {
-      if line.path.top == entry.top and line.key is some(key) { forms[0] = key }
-    }
-
-    List.filled_by(
-      forms.size,
-      level => (
-        if by_letter { forms[level].letter_rank } else { forms[level].word_rank },
-        copy entry.names()[level].text,
-      ),
-    )
-  })
-}
-
-fn is_circular(lines: [Line], entry: Path) -> Bool {
-  var reached = List<Path>()
-  for _ in lines {
-    for line in lines {
-      if line.content is :see(target) and (line.path == entry or reached.has(line.path)) {
-        reached.push_unique(target)
+pub fn run(input: [u8], options: Options) -> Outcome {
+  var lines = List<Line>(), numbers = List<Int>()
+  parts = (input.strip_prefix([0xef, 0xbb, 0xbf]) else input).split('\n').list()
+  for at, part in parts {
+    is_crlf = at + 1 < parts.size and part.last() == '\r'
+    match model_markup.read_line(if is_crlf { part[..part.size - 1] } else { part }) {
+      :ignored => {}
+      :malformed => return :malformed(at + 1)
+      :line(line) => {
+        lines.push(line)
+        numbers.push(at + 1)
       }
     }
   }
 
-  reached.has(entry)
-}
-
-// Whether one of the lines has all the pages from `low` to `high`.
-fn spans(lines: [Line], low: Int, high: Int) -> Bool {
-  lines.any(
-    line => line.content is :pages(start, length) and start <= low and high <= start + length
-  )
-}
-
-// Ranges print in `full`. `lines` are the entry's own.
-fn entry_line(entry: Path, lines: [Line], entries: [Path]) -> Text {
-  var text = if entry.below is some(name) { "  {name.text}" } else { "{entry.top.text}" }
-  for page in 95..=137 {
-    if not spans(lines, page, page) { continue }
-    if not spans(lines, page - 1, page) {
-      text.add(", {page}")
-    } else if not spans(lines, page, page + 1) {
-      text.add("–{page}")
-    }
+  match outcome(lines, options) {
+    :conflict(position) => :conflict(numbers[position - 1])
+    :unknown_target(position) => :unknown_target(numbers[position - 1])
+    other => other
   }
-
-  targets = entries.filter(target => lines.any(line => line.target() == target))
-  if targets.size > 0 {
-    text.add(if text.ends_with(".") { " See " } else { ". See " })
-    if lines.any(line => line.content is :see_also(_)) { text.add("also ") }
-    text.add(targets.map(target => target.joined(": ")).join("; "))
-  }
-
-  text + "\n"
 }
 
-pub type Outcome = printed(Text) | refused(Text)
-
-pub fn outcome(lines: [Line], by_letter: Bool) -> Outcome {
+// The outcome for an input that has just these lines.
+pub fn outcome(lines: [Line], options: Options) -> Outcome {
   for at, line in lines {
-    if lines[..at + 1].any(other => conflicts(line, other)) {
-      return :refused("conflict: line {at + 1}\n")
-    }
+    if lines[..at + 1].any(other => conflicts(line, other)) { return :conflict(at + 1) }
   }
 
-  entries = sorted_entries(lines, by_letter)
+  entries = entries_of(lines).sorted_by(entry => sort_path(lines, entry, options.order))
   for at, line in lines {
-    if line.target() is some(target) and not entries.has(target) {
-      return :refused("unknown target: line {at + 1}\n")
+    if target_of(line) is some(target) and not entries.has(target) {
+      return :unknown_target(at + 1)
     }
   }
 
   circular = entries.filter(entry => is_circular(lines, entry))
-  if circular.size > 0 {
-    return :refused(circular.map(entry => "circular: {entry.joined(": ")}\n").join(""))
-  }
+  if circular.size > 0 { return :circular(circular.map(entry => entry.join(": "))) }
 
-  :printed(
-    entries
-      .map(entry => entry_line(entry, lines.filter(line => line.path == entry), entries))
-      .join("")
-  )
+  :printed(entries.map(entry => entry_line(entry, lines, entries, options.ranges)).join(""))
 }
 
-// Random lines are seldom a valid index. This keeps each one that leaves them valid, or, with
-// `allow_circular`, that leaves them free of the earlier kinds of failure.
-pub fn valid_lines(lines: [Line], allow_circular: Bool = false) -> List<Line> {
-  var kept = List<Line>()
+pub fn entry_of(line: Line) -> Entry { line.path.map(level => level.heading) }
+
+fn target_of(line: Line) -> Entry? {
+  match line.content {
+    :pages(_) => none
+    :see(target) | :see_also(target) => target
+  }
+}
+
+fn entries_of(lines: [Line]) -> List<Entry> {
+  var entries = List<Entry>()
   for line in lines {
-    kept.push(line)
-    if outcome(kept, false) is :refused(message)
-        and not (allow_circular and message.starts_with("circular")) {
-      _ = kept.pop()
+    for size in 1..=line.path.size { entries.push_unique(copy entry_of(line)[..size]) }
+  }
+
+  entries
+}
+
+fn key_given(line: Line, entry: [Text]) -> Text? {
+  if entry_of(line).starts_with(entry) { line.path[entry.size - 1].key } else { none }
+}
+
+fn conflicts(a: Line, b: Line) -> Bool {
+  entry = entry_of(a)
+  for at, level in a.path {
+    if level.key is some(key) and key_given(b, entry[..at + 1]) is some(other) and key != other {
+      return true
     }
   }
 
-  kept
+  (entry == entry_of(b) and (a.content is :see(_)) != (b.content is :see(_)))
+    or a.content == :see_also(entry)
+}
+
+// R6, word for word. Lists compare item by item with a prefix first, as R7 asks.
+pub fn sort_form(text: Str, order: Order) -> List<List<List<Char>>> {
+  parts = text.replace("(", ",").split(',').map(part => {
+    words = part.replace("-", " ")
+      .lower_ascii()
+      .split(' ')
+      .map(word => word.char_list().filter(c => c is 'a'..='z' | '0'..='9' or Int(c) > 127))
+      .filter(word => not word.is_empty())
+    if order == :letter and not words.is_empty() { [words.flatten()] } else { words }
+  })
+
+  parts.filter(part => not part.is_empty())
+}
+
+// These compare as R8 orders the entries.
+fn sort_path(
+  lines: [Line],
+  entry: Entry,
+  order: Order,
+) -> List<(List<List<List<Char>>>, List<Char>)> {
+  List.filled_by(entry.size, at => {
+    keys = lines.filter_map(line => key_given(line, entry[..at + 1]))
+    (sort_form(keys.first() else entry[at], order), entry[at].char_list())
+  })
+}
+
+fn is_circular(lines: [Line], entry: Entry) -> Bool {
+  var reached = List<Entry>(), from = copy entry, followed = 0
+  loop {
+    for line in lines {
+      if line.content is :see(target) and entry_of(line) == from { reached.push_unique(target) }
+    }
+
+    from = reached.get(followed) else return reached.has(entry)
+    followed += 1
+  }
+}
+
+// R4: any two that share a page become one, until no two do.
+fn merged(spans: [Span]) -> List<Span> {
+  for j, b in spans {
+    for i, a in spans[..j] {
+      if a.first <= b.last and b.first <= a.last {
+        var fewer = copy spans
+        fewer.remove(j)
+        fewer[i] = Span { first: min(a.first, b.first), last: max(a.last, b.last) }
+        return merged(fewer)
+      }
+    }
+  }
+
+  spans.sorted_by(span => span.first)
+}
+
+// R5, by arithmetic. `modulus` is the power of ten that has a zero for each digit that's kept.
+fn printed_end(start: Int, end: Int, style: Style) -> Int {
+  if style == :full or "{start}".size != "{end}".size { return end }
+  if style == :chicago and (start < 100 or start % 100 == 0) { return end }
+
+  var modulus = if style == :chicago and start % 100 >= 10 { 100 } else { 10 }
+  while start / modulus != end / modulus { modulus *= 10 }
+  end % modulus
+}
+
+// `entries` is every entry, in index order.
+fn entry_line(entry: Entry, lines: [Line], entries: [Entry], style: Style) -> Text {
+  own = lines.filter(line => entry_of(line) == entry)
+  var text = "  ".repeat(entry.size - 1) + entry[entry.size - 1], spans = List<Span>()
+  for line in own {
+    if line.content is :pages(listed) { spans.extend(listed) }
+  }
+
+  for span in merged(spans) {
+    text.add(", {span.first}")
+    if span.last > span.first { text.add("–{printed_end(span.first, span.last, style)}") }
+  }
+
+  targets = entries.filter(target => own.any(line => target_of(line) == target))
+  if targets.size > 0 {
+    text.add(if text.ends_with(".") { " See " } else { ". See " })
+    if own.any(line => line.content is :see_also(_)) { text.add("also ") }
+    text.add(targets.map(target => target.join(": ")).join("; "))
+  }
+
+  text + "\n"
 }

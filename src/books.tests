@@ -1,0 +1,204 @@
+// Generates books to try the program on: first what their lines say, and then how that's written.
+import random { Rng }
+import ./model { Outcome }
+import ./model_markup { Content, Level, Line, Span }
+
+// Neighbors tie, or sort one way by word and another by letter, or could be taken for markup.
+const names: List<Text> = [
+  "a, z",
+  "a c",
+  "ab",
+  "A.B.",
+  "a (c)",
+  "a-c",
+  "a",
+  "A",
+  "a: b",
+  "10",
+  "9",
+  "?",
+  "!",
+  "é",
+  "É",
+  "ｚ",
+  "😀",
+  "#1",
+  "a # b",
+  `a\`,
+  `\|`,
+  "a>b",
+  "a @ b",
+  "see",
+  "see also",
+  "alsop",
+  "Jr.",
+  "x; y",
+]
+
+// Pages are drawn near these, where the rules for abbreviating change.
+const landmarks: List<Int> = [1, 90, 195, 315, 990, 1095, 12_990, 99_990, 999_970]
+
+fn pick<T: Copy>(edit rng: Rng, items: [T]) -> T { items[rng.below(items.size)] }
+
+// A book has just a few neighboring names and pages, so that its lines often meet.
+fn random_lines(edit rng: Rng, count: Int) -> List<Line> {
+  first_name = rng.below(names.size - 4)
+  headings = names[first_name..first_name + 4] + [pick(edit rng, names)]
+  landmark = pick(edit rng, landmarks)
+  share_of_see = pick(edit rng, [0.2, 0.5, 0.8])  // Loops are rare unless it's high.
+  var lines = List<Line>()
+  for _ in 0..count {
+    path = random_path(edit rng, headings, lines).map(heading => Level {
+      heading,
+      key: if rng.chance(0.12) { pick(edit rng, headings) } else { none },
+    })
+
+    content: Content = if rng.chance(share_of_see) {
+      :see(random_target(edit rng, headings, lines))
+    } else if rng.chance(0.3) {
+      :see_also(random_target(edit rng, headings, lines))
+    } else {
+      :pages(List.filled_by(1 + rng.below(4), _ => random_span(edit rng, landmark)))
+    }
+
+    lines.push(Line { path, content })
+  }
+
+  lines
+}
+
+// Keeps some of an earlier line's path, and may go on from there.
+fn random_path(edit rng: Rng, headings: [Text], earlier: [Line]) -> List<Text> {
+  var path = if rng.choice(earlier) is some(line) { model.entry_of(line) } else { [] }
+  if rng.chance(0.5) { path.truncate(rng.below(path.size + 1)) }
+  while path.is_empty() or (path.size < 6 and rng.chance(0.4)) {
+    path.push(pick(edit rng, headings))
+  }
+
+  path
+}
+
+fn random_target(edit rng: Rng, headings: [Text], earlier: [Line]) -> List<Text> {
+  if rng.chance(0.6) and rng.choice(earlier) is some(line) { return model.entry_of(line) }
+  random_path(edit rng, headings, earlier)
+}
+
+fn random_span(edit rng: Rng, landmark: Int) -> Span {
+  first = rng.below(30) + if rng.chance(0.8) { landmark } else { pick(edit rng, landmarks) }
+  length = pick(edit rng, [0, 0, 0, 1, 1, 2, 3, 5, 10, 100, 1000])
+  Span { first, last: min(first + length, 999_999) }
+}
+
+// The earliest kind of failure that a book may have. The first kind hides the rest, so each needs
+// books of its own.
+pub type Worst = conflict | unknown_target | circular | valid
+
+// Random lines are seldom a valid index. This keeps each one that makes them no worse than `worst`.
+pub fn random_book(edit rng: Rng, count: Int, worst: Worst) -> List<Line> {
+  var kept = List<Line>()
+  for line in random_lines(edit rng, count) {
+    kept.push(line)
+    if Int(kind_of(model.outcome(kept, model.Options {}))) < Int(worst) { _ = kept.pop() }
+  }
+
+  rng.shuffle(edit kept)
+  kept
+}
+
+fn kind_of(outcome: Outcome) -> Worst {
+  match outcome {
+    :malformed(_) => panic("only text can be malformed")
+    :conflict(_) => :conflict
+    :unknown_target(_) => :unknown_target
+    :circular(_) => :circular
+    :printed(_) => :valid
+  }
+}
+
+// Writes the lines in one of the many ways that the spec allows.
+pub fn written(edit rng: Rng, lines: [Line]) -> Text {
+  var texts = List<Text>()
+  for line in lines {
+    while rng.chance(0.15) {
+      texts.push(pick(edit rng, ["", " \t", "#", "\t# é | \\x >"]))
+    }
+
+    texts.push(written_line(edit rng, line))
+  }
+
+  var input = if rng.chance(0.2) { "\u{feff}" } else { "" }
+  for at, text in texts {
+    input.add(text)
+    if at + 1 < texts.size or rng.chance(0.5) { input.add(pick(edit rng, ["\n", "\r\n"])) }
+  }
+
+  input
+}
+
+fn written_line(edit rng: Rng, line: Line) -> Text {
+  path = line.path.map(level => {
+    heading = written_name(edit rng, level.heading)
+    if level.key is some(key) { "{heading}@{written_name(edit rng, key)}" } else { heading }
+  })
+
+  content = match line.content {
+    :pages(spans) => spans.map(span => padded(edit rng, written_span(edit rng, span))).join(",")
+    :see(target) => "see{gap(edit rng)}{written_target(edit rng, target)}"
+    :see_also(target) => "see{gap(edit rng)}also{gap(edit rng)}{written_target(edit rng, target)}"
+  }
+
+  "{path.join(">")}|{padded(edit rng, content)}"
+}
+
+fn written_target(edit rng: Rng, target: [Text]) -> Text {
+  target.map(heading => written_name(edit rng, heading)).join(">")
+}
+
+fn written_name(edit rng: Rng, name: Str) -> Text {
+  var text = ""
+  for c in name.chars {
+    // A # only has to be escaped where it could begin a line.
+    if c is '\\' | '|' | '>' | '@' or (c == '#' and (text == "" or rng.chance(0.5))) {
+      text.push('\\')
+    }
+
+    if c == ' ' { text.add(gap(edit rng)) } else { text.push_char(c) }
+  }
+
+  padded(edit rng, text)
+}
+
+// The end loses any number of the digits that it shares with the start, unless a zero would lead.
+fn written_span(edit rng: Rng, span: Span) -> Text {
+  (start, end) = ("{span.first}", "{span.last}")
+  if start == end { return start }
+
+  var dropped = if start.size == end.size { rng.below(end.size) } else { 0 }
+  while start[..dropped] != end[..dropped] or end[dropped] == '0' { dropped -= 1 }
+  "{start}{pick(edit rng, ["-", "–"])}{end[dropped..]}"
+}
+
+fn gap(edit rng: Rng) -> Text { pick(edit rng, [" ", " ", "\t", " \t "]) }
+
+fn padded(edit rng: Rng, text: Str) -> Text {
+  before = if rng.chance(0.5) { gap(edit rng) } else { "" }
+  after = if rng.chance(0.5) { gap(edit rng) } else { "" }
+  before + text + after
+}
+
+// Without this, a slip here could leave the other tests passing on books that try very little.
+test "the books reach each kind of outcome, and each part of a printed line" {
+  var rng = random.new(1), printed = ""
+  for worst in Worst.all {
+    outcomes =
+      List.filled_by(30, _ => model.outcome(random_book(edit rng, 24, worst), model.Options {}))
+    expect outcomes.count(outcome => kind_of(outcome) == worst) >= 15
+    for outcome in outcomes {
+      if outcome is :printed(text) { printed.add(text) }
+    }
+  }
+
+  for part in ["\n" + "  ".repeat(5), "–", ". See also ", ". See a", ": ", "; ", `\|`, "999999"] {
+    expect printed.contains(part)
+  }
+}
