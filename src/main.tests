@@ -160,17 +160,6 @@ test "P5: shuffling or repeating valid lines never changes the output" (
     == index.format(books.written(edit rng, valid), options)
 }
 
-fn is_index_or_listed_failure(result: CommandResult) -> Bool {
-  if result.exit_code == 0 { return result.stderr == "" }
-  messages = match result.exit_code {
-    1 => ["malformed: line "]
-    4 => ["conflict: line ", "unknown target: line ", "circular: "]
-    else => return false
-  }
-
-  result.stdout == "" and messages.any(message => result.stderr.starts_with(message))
-}
-
 // Each edit puts a piece of the markup, or any byte, in place of a few bytes of a valid input.
 const pieces: List<Text> = [
   "", "\n", "\r", " ", "\\", "|", ">", "@", "#", ",", "-", "–", "0", "999999", "see ", "also ",
@@ -179,24 +168,46 @@ const pieces: List<Text> = [
 type Piece = Int where 0 <= it < 16
 type Removed = Int where 0 <= it <= 3
 type Insertion = piece(Piece) | byte(u8)
+data Edit { position: u16, removed: Removed, insertion: Insertion }
 
-test "P6: damaged input gives an index or a listed failure" (edits: List<(u8, Removed, Insertion)>)
-    with scenarios {
+fn damaged(input: [u8], change: Edit) -> List<u8> {
+  at = Int(change.position) % (input.size + 1)
+  inserted = match change.insertion {
+    :piece(piece) => copy pieces[piece].bytes
+    :byte(byte) => [byte]
+  }
+
+  concat([input[..at], inserted, input[min(at + change.removed, input.size)..]])
+}
+
+test "P6: damaged input gives the model's index or failure" (edits: List<Edit>) with scenarios {
   var input = concat(["\u{feff}# é\r\nA\\>B @ k | 321–8\n", book])
   with_tool(() => {
-    for (position, removed, insertion) in edits {
-      at = Int(position) % (input.size + 1)
-      inserted = match insertion {
-        :piece(piece) => copy pieces[piece].bytes
-        :byte(byte) => [byte]
-      }
-
-      input = concat([input[..at], inserted, input[min(at + removed, input.size)..]])
-      expect is_index_or_listed_failure(run_command("", input))
+    for change in edits {
+      input = damaged(input, change)
+      check_against_model(input, model.Options {})
     }
   })
 }
 
-test "P6: any bytes give an index or a listed failure" (input: List<u8>) with scenarios {
-  with_tool(() => { expect is_index_or_listed_failure(run_command("", input)) })
+// Edits that pile up soon hide behind the first malformed line, so here each stands alone.
+test "P6: a book with one edit gives the model's index or failure" (
+  seed: u64,
+  worst: books.Worst,
+  edits: List<(Removed, Insertion)>,
+  options: model.Options,
+) with scenarios {
+  var rng = random.new(seed)
+  lines = books.random_book(edit rng, 12, worst)
+  input = books.written(edit rng, lines)
+  with_tool(() => {
+    for (removed, insertion) in edits {
+      change = Edit { position: u16.wrap(rng.next()), removed, insertion }
+      check_against_model(damaged(input, change), options)
+    }
+  })
+}
+
+test "P6: any bytes give the model's index or failure" (input: List<u8>) with scenarios {
+  with_tool(() => check_against_model(input, model.Options {}))
 }

@@ -40,3 +40,16 @@ awk 'BEGIN {
   for (i = 1; i < 600000; i++) printf "; %06d", i
   print ""
 }' | cmp - out
+
+# A fault on the last of over two million lines is blamed on that line, ahead of any output.
+awk 'BEGIN { for (i = 0; i < 1200000; i++) printf "%d|1\r\n\n", i }' > valid
+check_last_line() {
+  code=0
+  { cat valid; printf '%s' "$1"; } | "$PROGRAM" > out 2> err || code=$?
+  [ "$code" = "$2" ]
+  [ ! -s out ]
+  echo "$3: line 2400001" | cmp - err
+}
+check_last_line '0|1-1' 1 'malformed'
+check_last_line '0|see 1' 4 'conflict'
+check_last_line 'a|see 1200000' 4 'unknown target'
