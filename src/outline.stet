@@ -10,44 +10,116 @@ data Place { parent: EntryId?, heading: Text }
 // The largest input has over six million entries, so what only some of them have is kept apart.
 pub type Outline {
   places: Map<Place, ()> = Map(),  // An entry's id is its position here.
-  keys: Map<EntryId, Text> = Map(),
+  pub readonly keys: Map<EntryId, Text> = Map(),
+
+  // Each entry's headings, outermost first. Claims speak of entries by these.
+  pub readonly paths: ProofOnly<List<List<Text>>> = proof_only([]),
+}
+  claim @paths.size == @places.size
+  claim every entry in 0..@paths.size { fits_place(@paths, entry, @places.key_at(entry)) }
+  claim every entry, _ in @keys { entry < @paths.size }
+
+  // **R2.** An entry is identified by its path, and its ancestors are entries too.
+  claim every a, path in @paths {
+    every b in 0..a { @paths[b] != path }
+  }
+
+  claim every path in @paths {
+    every size in 1..path.size { @paths.has(path[..size]) }
+  }
+
+// An entry comes after its parent, and its path is its parent's and then its own heading.
+spec fn fits_place(paths: [List<Text>], entry: Int, place: Place) -> Bool {
+  require 0 <= entry < paths.size
+
+  parent = place.parent else return paths[entry] == [place.heading]
+  parent < entry and paths[entry] == paths[parent] + [place.heading]
 }
 
-pub fn Outline.new() -> Outline { Outline {} }
+// None stands for the place above the top level, whose path is empty.
+pub spec fn Outline.has(self, entry: EntryId?) -> Bool {
+  if entry is some(id) { id < @paths.size } else { true }
+}
+
+pub spec fn Outline.path(self, entry: EntryId?) -> [Text] {
+  if entry is some(id) and id < @paths.size { @paths[id] } else { [] }
+}
+
+pub fn Outline.new() -> Outline {
+  claim result.paths.size == 0
+
+  Outline {}
+}
 
 // Returns the entry with this heading under `parent`, and creates it if it's new.
 pub fn Outline.add(edit self, parent: EntryId?, heading: Str) -> EntryId {
-  @places.position_or_insert(Place { parent, heading }, ())
+  proved require @has(parent)
+  spec path = (old self).path(parent) + [heading]
+  claim @has(result) and @paths[result] == path
+  claim @paths == if (old @paths).has(path) { old @paths } else { old @paths + [path] }
+  claim identical(@keys, old @keys)
+
+  entry = @places.position_or_insert(Place { parent, heading }, ())
+  @paths = proof_only(if entry == @paths.size { @paths + [path] } else { @paths })
+  entry
 }
 
 // Returns false, and changes nothing, if the entry already has a different key.
 pub fn Outline.set_key(edit self, entry: EntryId, key: Str) -> Bool {
+  proved require @has(entry)
+  claim result == (((old @keys).get(entry) else key) == key)
+  claim @keys.get(entry) == ((old @keys).get(entry) else key)
+  claim every other: EntryId { other == entry or @keys.get(other) == (old @keys).get(other) }
+  claim @paths == old @paths
+
   @keys.get_or_insert(entry, key) == key
 }
 
 pub fn Outline.find(self, path: [Text]) -> EntryId? {
+  claim if result is some(entry) {
+    @has(entry) and @paths[entry] == path
+  } else {
+    not @paths.has(path)
+  }
+
   var entry: EntryId? = none
-  for heading in path {
+  for at, heading in path {
+    invariant @has(entry) and @path(entry) == path[..at]
+
     entry = try @places.position(Place { parent: entry, heading })
   }
 
   entry
 }
 
-pub fn Outline.heading(self, entry: EntryId) -> Str { @places.key_at(entry).heading }
+pub fn Outline.heading(self, entry: EntryId) -> Str {
+  claim @path(entry).last() == result
+
+  @places.key_at(entry).heading
+}
 
 fn Outline.parent(self, entry: EntryId) -> EntryId? { @places.key_at(entry).parent }
 
 // The number of levels above the entry.
 pub fn Outline.depth(self, entry: EntryId) -> Int {
+  claim result == @path(entry).size - 1
+  claim terminates
+  decreases entry
+
   if @parent(entry) is some(parent) { @depth(parent) + 1 } else { 0 }
 }
 
 // The entry as it's printed in a cross-reference.
 pub fn Outline.full_name(self, entry: EntryId) -> Text {
+  claim result == name_of(@path(entry))
+  claim terminates
+  decreases entry
+
   parent = @parent(entry) else return @heading(entry)
   "{@full_name(parent)}: {@heading(entry)}"
 }
+
+pub spec fn name_of(path: [Text]) -> [u8] { path.join(": ") }
 
 // Returns every entry, with siblings in order and each followed at once by its descendants.
 pub fn Outline.sorted_entries(self, order: Order) -> List<EntryId> {
