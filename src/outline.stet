@@ -1,6 +1,8 @@
 // The tree of entries, and the order in which they print (R2, R7 and R8).
-import graph
+part proofs/outline
+
 import ./collation { Order }
+import ./tree { Children }
 
 // Entries are numbered from 0, as they're created.
 pub type EntryId = Size
@@ -121,26 +123,61 @@ pub fn Outline.full_name(self, entry: EntryId) -> Text {
 
 pub spec fn name_of(path: [Text]) -> [u8] { path.join(": ") }
 
+// Whether the list has each entry exactly once, and nothing else.
+pub spec fn Outline.is_listed_by(self, entries: [EntryId]) -> Bool {
+  every entry: EntryId {
+    entries.count_of(entry) == if @has(entry) { 1 } else { 0 }
+  }
+}
+
 // Returns every entry, with siblings in order and each followed at once by its descendants.
 pub fn Outline.sorted_entries(self, order: Order) -> List<EntryId> {
-  root = @places.size  // An extra node, above the top level.
-  edges = List.filled_by(root, entry => (Int(@parent(entry) else root), entry))
-  children = graph.Graph.from_edges(root + 1, edges) else panic("every parent is an entry")
+  claim @is_listed_by(result)
+  claim terminates
+
+  children = Children(List.filled_by(@places.size, entry => @parent(entry)))
   var sorted = List<EntryId>()
-  @add_descendants(edit sorted, children, root, order)
+  @add_descendants(edit sorted, children, none, order)
   sorted
 }
 
 fn Outline.add_descendants(
   self,
   edit sorted: List<EntryId>,
-  children: graph.Graph,
-  parent: EntryId,
+  children: Children,
+  parent: EntryId?,
   order: Order,
 ) {
-  var siblings = children.successors(parent).map(child => EntryId(child))
+  proved require @has(parent), @has_children(children)
+  claim every entry: EntryId {
+    sorted.count_of(entry)
+      == (old sorted).count_of(entry) + if @is_below(entry, parent) { 1 } else { 0 }
+  }
+
+  claim terminates
+  decreases @places.size - (parent else -1)
+
+  var siblings = children.of(parent)
   siblings.sort_by(entry => (collation.sort_form(@sort_text(entry), order), @heading(entry)))
-  for entry in siblings {
+  prove every entry: EntryId {
+    siblings.count_of(entry) == if @is_child(entry, parent) { 1 } else { 0 }
+  }
+
+  for at, entry in siblings {
+    invariant every other: EntryId {
+      sorted.count_of(other)
+        == (old sorted).count_of(other)
+          + if @branch(other, parent) is some(child) and siblings[..at].has(child) { 1 } else { 0 }
+    }
+
+    prove @is_child(entry, parent) and not siblings[..at].has(entry)
+    prove every other: EntryId {
+      (@branch(other, parent) == entry) == (other == entry or @is_below(other, entry))
+    } by {
+      branch_is_ancestor(self, other, entry, parent)
+    }
+
+    prove not @is_below(entry, entry)
     sorted.push(entry)
     @add_descendants(edit sorted, children, entry, order)
   }
