@@ -10,9 +10,14 @@ const word_break: u8 = 2
 // Returns the sort form of a key or a heading, encoded so that comparing the bytes follows R7.
 // UTF-8 bytes compare as their code points do.
 pub fn sort_form(text: Str, order: Order) -> List<u8> {
+  claim terminates
+  claim never panics
+
   // A break is held back until something follows it, which drops empty words and parts.
   var form = List<u8>(), held_break: u8? = none
-  for byte in text.bytes {
+  for at, byte in text.bytes {
+    invariant form.size + (if held_break is none { 0 } else { 1 }) <= at
+
     match byte {
       ',' | '(' => held_break = part_break
       ' ' | '-' => if order == :word and held_break is none { held_break = word_break }

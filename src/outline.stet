@@ -130,9 +130,36 @@ pub spec fn Outline.is_listed_by(self, entries: [EntryId]) -> Bool {
   }
 }
 
+// R8: each line follows its parent's, or that of another of its parent's descendants.
+pub spec fn Outline.is_nested(self, entries: [EntryId]) -> Bool {
+  every at, entry in entries {
+    parent_path(@path(entry)).is_prefix_of(@path(entries[..at].last()))
+  }
+}
+
+pub spec fn parent_path(path: [Text]) -> [Text] { path[..max(path.size - 1, 0)] }
+
+// R7: siblings go by the sort forms of their keys, or else their headings, and then by heading.
+pub spec fn Outline.has_siblings_in_order(self, entries: [EntryId], order: Order) -> Bool {
+  every at, later in entries {
+    every earlier in entries[..at] {
+      if parent_path(@path(earlier)) == parent_path(@path(later)) {
+        not @sorts_before(later, earlier, order)
+      }
+    }
+  }
+}
+
+pub spec fn Outline.sorts_before(self, a: EntryId, b: EntryId, order: Order) -> Bool {
+  a_heading = @path(a).last() else return false
+  b_heading = @path(b).last() else return false
+  (collation.sort_form(@keys.get(a) else a_heading, order), a_heading)
+    < (collation.sort_form(@keys.get(b) else b_heading, order), b_heading)
+}
+
 // Returns every entry, with siblings in order and each followed at once by its descendants.
 pub fn Outline.sorted_entries(self, order: Order) -> List<EntryId> {
-  claim @is_listed_by(result)
+  claim @is_listed_by(result), @is_nested(result), @has_siblings_in_order(result, order)
   claim terminates
 
   children = Children(List.filled_by(@places.size, entry => @parent(entry)))
@@ -149,6 +176,9 @@ fn Outline.add_descendants(
   order: Order,
 ) {
   proved require @has(parent), @has_children(children)
+  proved require every entry in sorted { not @is_below(entry, parent) }
+  proved require @can_continue(sorted, parent, order)
+  claim @can_continue(sorted, parent, order)
   claim every entry: EntryId {
     sorted.count_of(entry)
       == (old sorted).count_of(entry) + if @is_below(entry, parent) { 1 } else { 0 }
@@ -163,7 +193,12 @@ fn Outline.add_descendants(
     siblings.count_of(entry) == if @is_child(entry, parent) { 1 } else { 0 }
   }
 
+  prove every at, later in siblings {
+    every earlier in siblings[..at] { not @sorts_before(later, earlier, order) }
+  }
+
   for at, entry in siblings {
+    invariant @can_continue(sorted, parent, order)
     invariant every other: EntryId {
       sorted.count_of(other)
         == (old sorted).count_of(other)
@@ -178,6 +213,15 @@ fn Outline.add_descendants(
     }
 
     prove not @is_below(entry, entry)
+    prove every other in sorted {
+      if @is_child(other, parent) { siblings[..at].has(other) }
+    } by {
+      prove @branch(other, parent) == other
+      prove (old sorted).count_of(other) == 0
+      prove sorted.count_of(other) > 0
+    }
+
+    proof child_continues(self, sorted, entry, parent, order)
     sorted.push(entry)
     @add_descendants(edit sorted, children, entry, order)
   }

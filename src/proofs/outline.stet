@@ -1,4 +1,4 @@
-// Why the walk in outline.stet lists each entry once.
+// Why the walk in outline.stet lists each entry once, and in order.
 part of outline
 
 spec fn Outline.is_child(self, entry: EntryId, parent: EntryId?) -> Bool {
@@ -32,5 +32,35 @@ proof fn branch_is_ancestor(outline: Outline, entry: EntryId, child: EntryId, to
 
   if outline.has(entry) and outline.places.entry_list()[entry].key.parent is some(parent) {
     branch_is_ancestor(outline, parent, child, top)
+  }
+}
+
+// The list is in index order so far, and a child of `parent` may come next.
+spec fn Outline.can_continue(self, sorted: [EntryId], parent: EntryId?, order: Order) -> Bool {
+  @is_nested(sorted)
+    and @has_siblings_in_order(sorted, order)
+    and @path(parent).is_prefix_of(@path(sorted.last()))
+}
+
+proof fn child_continues(
+  outline: Outline,
+  sorted: [EntryId],
+  child: EntryId,
+  parent: EntryId?,
+  order: Order,
+) {
+  require outline.can_continue(sorted, parent, order), outline.is_child(child, parent)
+  require every other in sorted {
+    if outline.is_child(other, parent) { not outline.sorts_before(child, other, order) }
+  }
+
+  claim outline.can_continue(sorted + [child], child, order)
+  claim outline.path(parent).is_prefix_of(outline.path(child))
+
+  prove parent_path(outline.path(child)) == outline.path(parent)
+  prove every other in sorted {
+    if outline.has(other) and parent_path(outline.path(other)) == outline.path(parent) {
+      outline.is_child(other, parent)
+    }
   }
 }
