@@ -1,7 +1,10 @@
 // Turns the whole input into the printed index, or says what's wrong with it. It uses no ports.
+part proofs/index
+
 import ./collation { Order }
 import ./cycles
-import ./markup { ReferenceKind }
+import ./markup { Line, ReferenceKind }
+import ./meaning
 import ./merging
 import ./outline { EntryId, Outline }
 import ./pages { Locator, RangeStyle }
@@ -31,9 +34,26 @@ data Index {
   outline: Outline = Outline(),
   details: Map<EntryId, Details> = Map(),
   unresolved: List<Reference> = [],
+  lines: ProofOnly<List<Line?>> = proof_only([]),  // Those that have been added.
 }
 
 pub fn format(input: [u8], options: Options) -> Text {
+  spec texts = meaning.texts_of(input)
+  spec lines = meaning.lines_of(input)
+
+  // **Failures.** Each is reported only if no earlier kind applies, and at the lowest line.
+  claim if fails Problem.malformed(line_number) {
+    meaning.is_first_malformed(texts, line_number)
+  } else {
+    every text in texts { meaning.is_well_formed(text) }
+  }
+
+  claim if fails Problem.conflict(line_number) {
+    meaning.is_first_conflict(lines, line_number)
+  } else {
+    fails Problem.malformed(_) or not meaning.has_conflict(lines)
+  }
+
   var index = read_index(input)
   index.resolve_references()
   entries = index.outline.sorted_entries(options.order)
@@ -42,54 +62,126 @@ pub fn format(input: [u8], options: Options) -> Text {
 }
 
 fn read_index(input: [u8]) -> Index {
+  spec texts = meaning.texts_of(input)
+  spec lines = meaning.lines_of(input)
+  claim if succeeds {
+    result.lines == lines and result.stands_for_lines() and not meaning.has_conflict(lines)
+  }
+
+  claim succeeds or fails Problem.malformed(_) or fails Problem.conflict(_)
+  claim if fails Problem.conflict(line_number) { meaning.is_first_conflict(lines, line_number) }
+  claim if fails Problem.malformed(line_number) {
+    meaning.is_first_malformed(texts, line_number)
+  } else {
+    every text in texts { meaning.is_well_formed(text) }
+  }
+
   var index = Index {}, first_conflict: Int? = none
-  for_each_line(input.strip_prefix(byte_order_mark) else input, (line_number, bytes) => {
-    parsed = markup.parse_line(bytes) catch _ { fail Problem.malformed(line_number) }
+  var rest: [u8]? = input.strip_prefix(byte_order_mark) else input, line_number = 0
+  while rest is some(unread) {
+    invariant 0 <= line_number <= texts.size and texts[line_number..] == texts_left(rest)
+    invariant every text in texts[..line_number] { meaning.is_well_formed(text) }
+    invariant if first_conflict is some(number) {
+      meaning.is_first_conflict(lines, number)
+    } else {
+      index.lines == lines[..line_number]
+        and index.stands_for_lines()
+        and not meaning.has_conflict(index.lines)
+    }
+
+    (text, after) = cut_line(unread)
+    prove text == texts[line_number]
+    spec at = line_number
+    rest = after
+    line_number += 1
+    line = markup.parse_line(text) catch _ { fail Problem.malformed(line_number) }
+    prove line == lines[at] and lines[..line_number] == lines[..at] + [line]
 
     // After a conflict the rest is still parsed, since a malformed line is reported ahead of it.
-    if parsed is some(line) and first_conflict is none and not index.add_line(line_number, line) {
+    if first_conflict is none and not index.add_line(line_number, line) {
       first_conflict = line_number
     }
-  })
+  }
 
-  if first_conflict is some(line_number) { fail Problem.conflict(line_number) }
+  if first_conflict is some(number) { fail Problem.conflict(number) }
   index
 }
 
-// A CR is part of a line's ending only if an LF follows it.
-fn for_each_line<E>(input: [u8], handle: fn(Int, [u8]) fails E) {
-  var rest = input, line_number = 1
-  while rest.cut('\n') is (line, some(after)) {
-    handle(line_number, line.strip_suffix("\r") else line)
-    rest = after
-    line_number += 1
-  }
+// Returns the first line, and what follows its ending. A CR is part of that only before an LF.
+fn cut_line(input: [u8]) -> ([u8], [u8]?) {
+  claim texts_left(input) == [result.0] + texts_left(result.1)
 
-  handle(line_number, rest)
+  (line, some(after)) = input.cut('\n') else return (input, none)
+  (line.strip_suffix("\r") else line, after)
 }
 
 // Returns false if the line completes a conflict (R9), and the index is then of no further use.
-fn Index.add_line(edit self, line_number: Int, line: markup.Line) -> Bool {
-  var parent: EntryId? = none
-  for level in line.path {
-    id = @outline.add(parent, level.heading)
-    if level.key is some(key) and not @outline.set_key(id, key) { return false }
-    parent = id
+fn Index.add_line(edit self, line_number: Int, parsed: Line?) -> Bool {
+  proved require @stands_for_lines(), line_number == @lines.size + 1
+  claim result == not meaning.conflicts(old @lines, parsed)
+  claim if result { @lines == old @lines + [parsed] and @stands_for_lines() }
+
+  spec earlier = @lines
+  @lines = proof_only(earlier + [parsed])
+  line = parsed else return true
+  entry = add_path(edit @outline, line, proof_only(earlier)) else return false
+  prove has_details(@details, @outline.paths, earlier) by {
+    new_entries_have_no_details(old self, @outline)
   }
 
-  entry = parent else panic("a path has at least one level")
+  spec before = @details
   edit details = @details.get_or_insert(entry, Details {})
+  prove details.stand_for(earlier, meaning.entry_of(line))
   match line.content {
     :locators(locators) => details.locators.extend(locators)
     :reference(kind, target) => {
-      if details.reference_kind is some(earlier) and earlier != kind { return false }
+      if details.reference_kind is some(other) and other != kind { return false }
       if kind == :see_also and @outline.find(target) == entry { return false }
       details.reference_kind = kind
       @unresolved.push(Reference { line_number, from: entry, target })
     }
   }
 
-  details.reference_kind != :see or details.locators.is_empty()
+  if details.reference_kind == :see and not details.locators.is_empty() { return false }
+  prove details.stand_for(earlier + [parsed], meaning.entry_of(line))
+  proof other_details_stay(before, @details, @outline, entry, earlier, line)
+  true
+}
+
+// Creates the line's entry and its ancestors, with their keys. Returns none if it changes a key.
+fn add_path(edit outline: Outline, line: Line, earlier: ProofOnly<List<Line?>>) -> EntryId? {
+  proved require has_entries(outline.paths, earlier), has_keys(outline, earlier)
+  spec headings = meaning.entry_of(line)
+  claim (result is none) == meaning.changes_a_key(earlier, line)
+  claim if result is some(entry) {
+    outline.has(entry)
+      and outline.paths[entry] == headings
+      and (old outline).paths.is_prefix_of(outline.paths)
+      and has_entries(outline.paths, earlier + [some(line)])
+      and has_keys(outline, earlier + [some(line)])
+  }
+
+  var parent: EntryId? = none
+  for at, level in line.path {
+    invariant outline.has(parent) and outline.path(parent) == headings[..at]
+    invariant outline_grew(old outline, outline, line, at)
+    invariant every done in 0..at { not meaning.changes_key_at(earlier, line, done) }
+
+    spec before = outline
+    id = outline.add(parent, level.heading)
+    prove outline.paths[id] == headings[..at + 1]
+    prove meaning.key_given(line, headings[..at + 1]) == level.key
+    prove outline.keys.get(id) == (old outline).keys.get(id)
+    proof key_is_known(old outline, outline.paths, id, earlier)
+    prove meaning.changes_key_at(earlier, line, at)
+      == (level.key is some(key) and outline.keys.get(id) is some(given) and given != key)
+    if level.key is some(key) and not outline.set_key(id, key) { return none }
+    parent = id
+  }
+
+  entry = parent else panic("a path has at least one level")
+  proof path_is_added(old outline, outline, earlier, line)
+  entry
 }
 
 fn Index.resolve_references(edit self) {

@@ -1,0 +1,120 @@
+// What an input means, in the spec's terms. The claims in index.stet are stated in these words,
+// and none of this is built into the program.
+//
+// An entry is known by its path of headings. A line is none if it's blank or a comment.
+import ./markup { Line, ReferenceKind }
+import ./pages { Locator }
+
+// ## Lines
+
+// The input's lines, without their endings. Line N is at position N - 1.
+pub spec fn texts_of(input: [u8]) -> [List<u8>] {
+  split_lines(input.strip_prefix([0xef, 0xbb, 0xbf]) else input)
+}
+
+pub spec fn split_lines(input: [u8]) -> [List<u8>] {
+  decreases input.size
+
+  end = input.find('\n') else return [input]
+  [input[..end].strip_suffix("\r") else input[..end]] + split_lines(input[end + 1..])
+}
+
+// The proofs take `parse_line` at its word, whatever it returns.
+pub spec fn is_well_formed(text: [u8]) -> Bool {
+  text.size <= Size.max_items() and markup.parse_line(text) returns _
+}
+
+pub spec fn line_of(text: [u8]) -> Line? {
+  if is_well_formed(text) and markup.parse_line(text) returns line { line } else { none }
+}
+
+pub spec fn lines_of(input: [u8]) -> [Line?] {
+  texts = texts_of(input)
+  range_list(0, texts.size).map(at => line_of(texts[at]))
+}
+
+pub spec fn is_first_malformed(texts: [List<u8>], line_number: Int) -> Bool {
+  1 <= line_number <= texts.size
+    and not is_well_formed(texts[line_number - 1])
+    and every text in texts[..line_number - 1] { is_well_formed(text) }
+}
+
+// ## What one line says
+
+pub spec fn entry_of(line: Line?) -> [Text] {
+  if line is some(parsed) { parsed.path.map(level => level.heading) } else { [] }
+}
+
+// The key that the line gives to its own entry or to an ancestor.
+pub spec fn key_given(line: Line?, entry: [Text]) -> Text? {
+  parsed = try line
+  if entry.size > 0 and entry.is_prefix_of(entry_of(line)) {
+    parsed.path[entry.size - 1].key
+  } else {
+    none
+  }
+}
+
+pub spec fn locators_of(line: Line?) -> [Locator] {
+  if line is some(parsed) and parsed.content is :locators(locators) { locators } else { [] }
+}
+
+pub spec fn kind_of(line: Line?) -> ReferenceKind? {
+  if line is some(parsed) and parsed.content is :reference(kind, _) { kind } else { none }
+}
+
+pub spec fn target_of(line: Line?) -> [Text] {
+  if line is some(parsed) and parsed.content is :reference(_, target) { target } else { [] }
+}
+
+// ## What the lines say together
+
+// R2: a path creates its entry and all ancestors, and a target creates nothing.
+pub spec fn is_entry(lines: [Line?], entry: [Text]) -> Bool {
+  entry.size > 0 and any line in lines { entry.is_prefix_of(entry_of(line)) }
+}
+
+// R2: a key that's given once holds everywhere. `key` is none if no line gives the entry one.
+pub spec fn is_key_of(lines: [Line?], entry: [Text], key: Text?) -> Bool {
+  (key is none or any line in lines { key_given(line, entry) == key }) and every line in lines {
+    key_given(line, entry) is none or key_given(line, entry) == key
+  }
+}
+
+pub spec fn locators_for(lines: [Line?], entry: [Text]) -> [Locator] {
+  lines.flat_map(line => if entry_of(line) == entry { locators_of(line) } else { [] })
+}
+
+pub spec fn has_reference(lines: [Line?], entry: [Text], kind: ReferenceKind) -> Bool {
+  any line in lines { entry_of(line) == entry and kind_of(line) == kind }
+}
+
+// R9: whether the line completes a conflict, coming after the `earlier` ones.
+pub spec fn conflicts(earlier: [Line?], line: Line?) -> Bool {
+  entry = entry_of(line)
+  changes_a_key(earlier, line) or match kind_of(line) {
+    some(:see) => locators_for(earlier, entry).size > 0 or has_reference(earlier, entry, :see_also)
+    some(:see_also) => has_reference(earlier, entry, :see) or target_of(line) == entry
+    none => has_reference(earlier, entry, :see) and locators_of(line).size > 0
+  }
+}
+
+pub spec fn changes_a_key(earlier: [Line?], line: Line?) -> Bool {
+  any level in 0..entry_of(line).size { changes_key_at(earlier, line, level) }
+}
+
+pub spec fn changes_key_at(earlier: [Line?], line: Line?, level: Int) -> Bool {
+  entry = entry_of(line).slice(0, level + 1) else return false
+  key = key_given(line, entry) else return false
+  any other in earlier { key_given(other, entry) is some(given) and given != key }
+}
+
+pub spec fn has_conflict(lines: [Line?]) -> Bool {
+  any at, line in lines { conflicts(lines[..at], line) }
+}
+
+pub spec fn is_first_conflict(lines: [Line?], line_number: Int) -> Bool {
+  1 <= line_number <= lines.size
+    and conflicts(lines[..line_number - 1], lines[line_number - 1])
+    and not has_conflict(lines[..line_number - 1])
+}
