@@ -54,6 +54,14 @@ pub fn format(input: [u8], options: Options) -> Text {
     fails Problem.malformed(_) or not meaning.has_conflict(lines)
   }
 
+  claim if fails Problem.unknown_target(line_number) {
+    meaning.is_first_unknown_target(lines, line_number)
+  } else {
+    fails Problem.malformed(_)
+      or fails Problem.conflict(_)
+      or meaning.has_known_targets(lines, lines)
+  }
+
   var index = read_index(input)
   index.resolve_references()
   entries = index.outline.sorted_entries(options.order)
@@ -65,7 +73,7 @@ fn read_index(input: [u8]) -> Index {
   spec texts = meaning.texts_of(input)
   spec lines = meaning.lines_of(input)
   claim if succeeds {
-    result.lines == lines and result.stands_for_lines() and not meaning.has_conflict(lines)
+    result.lines == lines and result.is_unresolved() and not meaning.has_conflict(lines)
   }
 
   claim succeeds or fails Problem.malformed(_) or fails Problem.conflict(_)
@@ -85,7 +93,7 @@ fn read_index(input: [u8]) -> Index {
       meaning.is_first_conflict(lines, number)
     } else {
       index.lines == lines[..line_number]
-        and index.stands_for_lines()
+        and index.is_unresolved()
         and not meaning.has_conflict(index.lines)
     }
 
@@ -117,9 +125,9 @@ fn cut_line(input: [u8]) -> ([u8], [u8]?) {
 
 // Returns false if the line completes a conflict (R9), and the index is then of no further use.
 fn Index.add_line(edit self, line_number: Int, parsed: Line?) -> Bool {
-  proved require @stands_for_lines(), line_number == @lines.size + 1
+  proved require @is_unresolved(), line_number == @lines.size + 1
   claim result == not meaning.conflicts(old @lines, parsed)
-  claim if result { @lines == old @lines + [parsed] and @stands_for_lines() }
+  claim if result { @lines == old @lines + [parsed] and @is_unresolved() }
 
   spec earlier = @lines
   @lines = proof_only(earlier + [parsed])
@@ -145,6 +153,7 @@ fn Index.add_line(edit self, line_number: Int, parsed: Line?) -> Bool {
   if details.reference_kind == :see and not details.locators.is_empty() { return false }
   prove details.stand_for(earlier + [parsed], meaning.entry_of(line))
   proof other_details_stay(before, @details, @outline, entry, earlier, line)
+  proof reference_is_added(old self, self, entry, line)
   true
 }
 
@@ -185,10 +194,32 @@ fn add_path(edit outline: Outline, line: Line, earlier: ProofOnly<List<Line?>>) 
 }
 
 fn Index.resolve_references(edit self) {
-  for reference in replace(edit @unresolved, []) {
+  proved require @is_unresolved()
+  claim @lines == old @lines
+  claim if succeeds {
+    @is_resolved()
+  } else {
+    fails Problem.unknown_target(line_number)
+      and meaning.is_first_unknown_target(@lines, line_number)
+  }
+
+  references = replace(edit @unresolved, [])
+  for at, reference in references {
+    invariant has_details(@details, @outline.paths, @lines)
+    invariant every done in references[..at] { @outline.paths.has(done.target) }
+    invariant has_targets(@details, @outline.paths, references[..at])
+
+    proof entry_has_path(@outline, @lines, reference.target)
+    prove meaning.has_known_targets(@lines, @lines[..reference.line_number - 1]) by {
+      earlier_targets_are_known(@outline, @lines, references, at, reference.line_number - 1)
+    }
+
     target = @outline.find(reference.target) else fail Problem.unknown_target(reference.line_number)
     @details[reference.from].targets.push(target)
   }
+
+  proof earlier_targets_are_known(@outline, @lines, references, references.size, @lines.size)
+  proof references_are_resolved(self, references)
 }
 
 // `entries` is every entry, in index order.

@@ -89,6 +89,14 @@ pub spec fn has_reference(lines: [Line?], entry: [Text], kind: ReferenceKind) ->
   any line in lines { entry_of(line) == entry and kind_of(line) == kind }
 }
 
+pub spec fn refers_to(lines: [Line?], entry: [Text], target: [Text]) -> Bool {
+  any line in lines {
+    entry_of(line) == entry and kind_of(line) is not none and target_of(line) == target
+  }
+}
+
+// ## Conflicts
+
 // R9: whether the line completes a conflict, coming after the `earlier` ones.
 pub spec fn conflicts(earlier: [Line?], line: Line?) -> Bool {
   entry = entry_of(line)
@@ -117,4 +125,17 @@ pub spec fn is_first_conflict(lines: [Line?], line_number: Int) -> Bool {
   1 <= line_number <= lines.size
     and conflicts(lines[..line_number - 1], lines[line_number - 1])
     and not has_conflict(lines[..line_number - 1])
+}
+
+// ## Unknown targets
+
+// R10: whether each of `these` lines that has a target names an entry.
+pub spec fn has_known_targets(lines: [Line?], these: [Line?]) -> Bool {
+  every line in these { kind_of(line) is none or is_entry(lines, target_of(line)) }
+}
+
+pub spec fn is_first_unknown_target(lines: [Line?], line_number: Int) -> Bool {
+  1 <= line_number <= lines.size
+    and has_known_targets(lines, lines[..line_number - 1])
+    and not has_known_targets(lines, lines[..line_number])
 }

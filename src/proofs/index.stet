@@ -11,6 +11,25 @@ spec fn Index.stands_for_lines(self) -> Bool {
     and has_details(@details, @outline.paths, @lines)
 }
 
+// The lines' references are all still waiting for their targets to be looked up.
+spec fn Index.is_unresolved(self) -> Bool {
+  @stands_for_lines()
+    and lists_references(@unresolved, @outline.paths, @lines)
+    and every _, details in @details { details.targets.size == 0 }
+}
+
+// Each entry has just the targets that its lines give it, and they're all entries.
+spec fn Index.is_resolved(self) -> Bool {
+  @stands_for_lines()
+    and meaning.has_known_targets(@lines, @lines)
+    and every entry, path in @outline.paths {
+      every target: EntryId {
+        details_of(@details, EntryId(entry)).targets.has(target)
+          == (@outline.has(target) and meaning.refers_to(@lines, path, @outline.paths[target]))
+      }
+    }
+}
+
 // ## Entries and keys
 
 // These are just the entries that the lines create.
@@ -43,6 +62,13 @@ spec fn outline_grew(before: Outline, after: Outline, line: Line, levels: Int) -
 proof fn new_path_is_unmentioned(outline: Outline, lines: [Line?], path: [Text]) {
   require has_entries(outline.paths, lines), path.size > 0, not outline.paths.has(path)
   claim every line in lines { not path.is_prefix_of(meaning.entry_of(line)) }
+}
+
+proof fn entry_has_path(outline: Outline, lines: [Line?], path: [Text]) {
+  require has_entries(outline.paths, lines)
+  claim meaning.is_entry(lines, path) == outline.paths.has(path)
+
+  if path.size > 0 and not outline.paths.has(path) { new_path_is_unmentioned(outline, lines, path) }
 }
 
 proof fn key_is_known(before: Outline, paths: [List<Text>], entry: EntryId, lines: [Line?]) {
@@ -114,4 +140,81 @@ proof fn other_details_stay(
   require every other: EntryId { other == entry or after.get(other) == before.get(other) }
   require details_of(after, entry).stand_for(earlier + [some(line)], meaning.entry_of(line))
   claim has_details(after, outline.paths, earlier + [some(line)])
+}
+
+// ## Targets
+
+spec fn Reference.is_from(self, paths: [List<Text>], lines: [Line?]) -> Bool {
+  line = lines.get(@line_number - 1) else return false
+  meaning.kind_of(line) is not none
+    and @from < paths.size
+    and paths[@from] == meaning.entry_of(line)
+    and @target == meaning.target_of(line)
+}
+
+// There's a reference for each line that has a target, in the order of the lines.
+spec fn lists_references(references: [Reference], paths: [List<Text>], lines: [Line?]) -> Bool {
+  (every reference in references { reference.is_from(paths, lines) })
+    and (every at, line in lines {
+      meaning.kind_of(line) is none
+        or any reference in references { reference.line_number == at + 1 }
+    })
+    and every j in 0..references.size {
+      every i in 0..j { references[i].line_number < references[j].line_number }
+    }
+}
+
+spec fn has_targets(
+  details: Map<EntryId, Details>,
+  paths: [List<Text>],
+  done: [Reference],
+) -> Bool {
+  every entry: EntryId {
+    every target: EntryId {
+      details_of(details, entry).targets.has(target)
+        == (target < paths.size and any reference in done {
+          reference.from == entry and reference.target == paths[target]
+        })
+    }
+  }
+}
+
+proof fn reference_is_added(before: Index, after: Index, entry: EntryId, line: Line) {
+  require lists_references(before.unresolved, before.outline.paths, before.lines)
+  require before.outline.paths.is_prefix_of(after.outline.paths)
+  require after.lines == before.lines + [some(line)]
+  require after.outline.has(entry), after.outline.paths[entry] == meaning.entry_of(line)
+  require if line.content is :reference(_, target) {
+    after.unresolved.last() is some(added)
+      and after.unresolved == before.unresolved + [added]
+      and added.line_number == after.lines.size
+      and added.from == entry
+      and added.target == target
+  } else {
+    after.unresolved == before.unresolved
+  }
+
+  claim lists_references(after.unresolved, after.outline.paths, after.lines)
+}
+
+// The first `found` references have been found, and they're those of the first `count` lines.
+proof fn earlier_targets_are_known(
+  outline: Outline,
+  lines: [Line?],
+  references: [Reference],
+  found: Int,
+  count: Int,
+) {
+  require has_entries(outline.paths, lines), lists_references(references, outline.paths, lines)
+  require 0 <= found <= references.size, 0 <= count <= lines.size
+  require every done in references[..found] { outline.paths.has(done.target) }
+  require found == references.size or references[found].line_number > count
+  claim meaning.has_known_targets(lines, lines[..count])
+}
+
+proof fn references_are_resolved(index: Index, references: [Reference]) {
+  require index.stands_for_lines(), meaning.has_known_targets(index.lines, index.lines)
+  require lists_references(references, index.outline.paths, index.lines)
+  require has_targets(index.details, index.outline.paths, references)
+  claim index.is_resolved()
 }
