@@ -8,7 +8,7 @@ part proofs/cycles
 pub data Step { from: Int, to: Int }
 
 // Whether exactly `count` steps lead from one entry to the other.
-spec fn leads_in(steps: [Step], count: Int, from: Int, to: Int) -> Bool {
+pub spec fn leads_in(steps: [Step], count: Int, from: Int, to: Int) -> Bool {
   decreases count
 
   if count <= 0 { return from == to }
@@ -17,9 +17,9 @@ spec fn leads_in(steps: [Step], count: Int, from: Int, to: Int) -> Bool {
   }
 }
 
-spec data Walk { steps: Int }  // Unlike a plain Int, this count has no limit.
+pub spec data Walk { steps: Int }  // Unlike a plain Int, this count has no limit.
 
-spec fn is_circular(steps: [Step], entry: Int) -> Bool {
+pub spec fn is_circular(steps: [Step], entry: Int) -> Bool {
   any walk: Walk {
     walk.steps >= 1 and leads_in(steps, walk.steps, entry, entry)
   }

@@ -1,5 +1,5 @@
 // Turns the whole input into the printed index, or says what's wrong with it. It uses no ports.
-part proofs/index
+part proofs/index, proofs/listing
 
 import ./collation { Order }
 import ./cycles
@@ -62,10 +62,28 @@ pub fn format(input: [u8], options: Options) -> Text {
       or meaning.has_known_targets(lines, lines)
   }
 
+  // **Rule 3.** No reader is sent in a circle, and no entry is called circular unless it is.
+  claim if succeeds { not meaning.has_circular_entry(lines) }
+  claim if fails Problem.circular(names) {
+    names.size > 0 and meaning.names_circular_entries(lines, names, options.order)
+  }
+
   var index = read_index(input)
   index.resolve_references()
   entries = index.outline.sorted_entries(options.order)
-  index.check_cycles(entries)
+  proof entries_are_in_index_order(index, entries, options.order)
+  names = index.circular_names(entries)
+  if not names.is_empty() {
+    proof listing_names_circular_entries(
+      lines,
+      meaning.Listing { entries: index.paths_of(entries) },
+      names,
+      options.order,
+    )
+    fail Problem.circular(names)
+  }
+
+  proof circular_entry_is_listed(lines, index.paths_of(entries))
   index.printed(entries, options.ranges)
 }
 
@@ -222,18 +240,60 @@ fn Index.resolve_references(edit self) {
   proof references_are_resolved(self, references)
 }
 
-// `entries` is every entry, in index order.
-fn Index.check_cycles(self, entries: [EntryId]) {
-  var steps = List<cycles.Step>()
-  for from, details in @details {
-    if details.reference_kind != :see { continue }
-    for to in details.targets { steps.push(cycles.Step { from, to }) }
+// Names those of the entries that are circular.
+fn Index.circular_names(self, entries: [EntryId]) -> List<Text> {
+  proved require @is_resolved(), every entry in entries { @outline.has(entry) }
+  spec expected = @paths_of(entries).filter(path => meaning.is_circular(@lines, path))
+  claim result.size == expected.size
+    and every at, name in result { name == meaning.name_of(expected[at]) }
+
+  steps = @see_steps()
+  circular = cycles.circular_entries(steps)
+  if circular.is_empty() {
+    prove every entry in entries { not meaning.is_circular(@lines, @outline.paths[entry]) } by {
+      circular_by_steps(self, steps, entry)
+    }
+
+    return []
   }
 
-  circular = cycles.circular_entries(steps)
-  if circular.is_empty() { return }
-  in_order = entries.filter(entry => circular.has(entry))
-  fail Problem.circular(in_order.map(entry => @outline.full_name(entry)))
+  var names = List<Text>()
+  for at, entry in entries {
+    spec so_far = @paths_of(entries)[..at].filter(path => meaning.is_circular(@lines, path))
+
+    invariant names.size == so_far.size
+      and every i, name in names { name == meaning.name_of(so_far[i]) }
+
+    proof circular_by_steps(self, steps, entry)
+    if circular.has(entry) { names.push(@outline.full_name(entry)) }
+  }
+
+  names
+}
+
+fn Index.see_steps(self) -> List<cycles.Step> {
+  claim @has_steps(result)
+
+  var steps = List<cycles.Step>()
+  for from, details in @details {
+    invariant every step: cycles.Step {
+      steps.has(step) == (@is_step(step.from, step.to) and not _rest.has(EntryId(step.from)))
+    }
+
+    if details.reference_kind != :see { continue }
+    spec before = steps
+    for at, to in details.targets {
+      invariant every step: cycles.Step {
+        steps.has(step)
+          == (before.has(step)
+            or (step.from == from and any done in details.targets[..at] { done == step.to }))
+      }
+
+      steps.push(cycles.Step { from, to })
+    }
+  }
+
+  steps
 }
 
 // `entries` is every entry, in index order.

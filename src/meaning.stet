@@ -2,6 +2,8 @@
 // and none of this is built into the program.
 //
 // An entry is known by its path of headings. A line is none if it's blank or a comment.
+import ./collation { Order }
+import ./cycles { Walk }
 import ./markup { Line, ReferenceKind }
 import ./pages { Locator }
 
@@ -138,4 +140,96 @@ pub spec fn is_first_unknown_target(lines: [Line?], line_number: Int) -> Bool {
   1 <= line_number <= lines.size
     and has_known_targets(lines, lines[..line_number - 1])
     and not has_known_targets(lines, lines[..line_number])
+}
+
+// ## Index order
+
+// Some entries, in some order.
+pub spec data Listing { entries: List<List<Text>> }
+
+pub spec fn parent_path(path: [Text]) -> [Text] { path[..max(path.size - 1, 0)] }
+
+// The entry as it's printed in a cross-reference.
+pub spec fn name_of(entry: [Text]) -> [u8] { entry.join(": ") }
+
+// R8: every entry is listed once, under its parent, and siblings are in order.
+pub spec fn is_index_order(lines: [Line?], entries: [List<Text>], order: Order) -> Bool {
+  lists_each_entry_once(lines, entries)
+    and is_nested(entries)
+    and has_siblings_in_order(lines, entries, order)
+}
+
+pub spec fn lists_each_entry_once(lines: [Line?], entries: [List<Text>]) -> Bool {
+  (every entry in entries { is_entry(lines, entry) })
+    and (every line in lines {
+      every levels in 1..entry_of(line).size + 1 { entries.has(entry_of(line)[..levels]) }
+    })
+    and entries.all_distinct(entry => entry)
+}
+
+// A subentry follows its parent, or another of its parent's descendants.
+pub spec fn is_nested(entries: [List<Text>]) -> Bool {
+  every at, entry in entries {
+    entry.size == 1 or (at > 0 and parent_path(entry).is_prefix_of(entries[at - 1]))
+  }
+}
+
+pub spec fn has_siblings_in_order(lines: [Line?], entries: [List<Text>], order: Order) -> Bool {
+  every at, later in entries {
+    every earlier in entries[..at] {
+      if parent_path(earlier) == parent_path(later) {
+        not sorts_before(lines, later, earlier, order)
+      }
+    }
+  }
+}
+
+// R7: by the sort form of the key, or else the heading, and then by the heading. The proofs take
+// `sort_form` at its word.
+pub spec fn sorts_before(lines: [Line?], a: [Text], b: [Text], order: Order) -> Bool {
+  a_heading = a.last() else return false
+  b_heading = b.last() else return false
+  (collation.sort_form(key_for(lines, a) else a_heading, order), a_heading)
+    < (collation.sort_form(key_for(lines, b) else b_heading, order), b_heading)
+}
+
+pub spec fn key_for(lines: [Line?], entry: [Text]) -> Text? {
+  at = try lines.find_where(line => key_given(line, entry) is not none)
+  key_given(lines[at], entry)
+}
+
+// ## Circular entries
+
+// R10: whether exactly `count` lines with `see` lead from one entry to the other.
+pub spec fn leads_in(lines: [Line?], count: Int, from: [Text], to: [Text]) -> Bool {
+  decreases count
+
+  if count <= 0 { return from == to }
+  any line in lines {
+    entry_of(line) == from
+      and kind_of(line) == :see
+      and leads_in(lines, count - 1, target_of(line), to)
+  }
+}
+
+pub spec fn is_circular(lines: [Line?], entry: [Text]) -> Bool {
+  any walk: Walk {
+    walk.steps >= 1 and leads_in(lines, walk.steps, entry, entry)
+  }
+}
+
+pub spec fn has_circular_entry(lines: [Line?]) -> Bool {
+  any line in lines {
+    is_entry(lines, entry_of(line)) and is_circular(lines, entry_of(line))
+  }
+}
+
+// These are the names of all the circular entries and no others, in index order.
+pub spec fn names_circular_entries(lines: [Line?], names: [Text], order: Order) -> Bool {
+  any listing: Listing {
+    circular = listing.entries.filter(entry => is_circular(lines, entry))
+    is_index_order(lines, listing.entries, order)
+      and names.size == circular.size
+      and every at, name in names { name == name_of(circular[at]) }
+  }
 }

@@ -2,6 +2,7 @@
 part proofs/outline
 
 import ./collation { Order }
+import ./meaning { name_of, parent_path }
 import ./tree { Children }
 
 // Entries are numbered from 0, as they're created.
@@ -121,8 +122,6 @@ pub fn Outline.full_name(self, entry: EntryId) -> Text {
   "{@full_name(parent)}: {@heading(entry)}"
 }
 
-pub spec fn name_of(path: [Text]) -> [u8] { path.join(": ") }
-
 // Whether the list has each entry exactly once, and nothing else.
 pub spec fn Outline.is_listed_by(self, entries: [EntryId]) -> Bool {
   every entry: EntryId {
@@ -136,8 +135,6 @@ pub spec fn Outline.is_nested(self, entries: [EntryId]) -> Bool {
     parent_path(@path(entry)).is_prefix_of(@path(entries[..at].last()))
   }
 }
-
-pub spec fn parent_path(path: [Text]) -> [Text] { path[..max(path.size - 1, 0)] }
 
 // R7: siblings go by the sort forms of their keys, or else their headings, and then by heading.
 pub spec fn Outline.has_siblings_in_order(self, entries: [EntryId], order: Order) -> Bool {
