@@ -1,5 +1,5 @@
 // Turns the whole input into the printed index, or says what's wrong with it. It uses no ports.
-part proofs/index, proofs/listing
+part proofs/index, proofs/listing, proofs/printing
 
 import ./collation { Order }
 import ./cycles
@@ -40,6 +40,11 @@ data Index {
 pub fn format(input: [u8], options: Options) -> Text {
   spec texts = meaning.texts_of(input)
   spec lines = meaning.lines_of(input)
+
+  // **Rules 1 and 2.** Every entry prints once, in order, with just its own pages and targets.
+  claim if succeeds {
+    meaning.is_index_of(lines, options.order, options.ranges, result)
+  }
 
   // **Failures.** Each is reported only if no earlier kind applies, and at the lowest line.
   claim if fails Problem.malformed(line_number) {
@@ -84,7 +89,7 @@ pub fn format(input: [u8], options: Options) -> Text {
   }
 
   proof circular_entry_is_listed(lines, index.paths_of(entries))
-  index.printed(entries, options.ranges)
+  index.printed(entries, options)
 }
 
 fn read_index(input: [u8]) -> Index {
@@ -297,26 +302,113 @@ fn Index.see_steps(self) -> List<cycles.Step> {
 }
 
 // `entries` is every entry, in index order.
-fn Index.printed(self, entries: [EntryId], ranges: RangeStyle) -> Text {
-  var line_of = List.filled(entries.size, 0)
-  for line, entry in entries { line_of[entry] = line }
+fn Index.printed(self, entries: [EntryId], options: Options) -> Text {
+  spec paths = @paths_of(entries)
+  proved require @is_resolved(), @outline.is_listed_by(entries)
+  proved require meaning.is_index_order(@lines, paths, options.order)
+  claim meaning.is_index_of(@lines, options.order, options.ranges, result)
 
+  proof listed_entries_are_distinct(@outline, entries)
+  line_of = lines_by_entry(entries)
   var output = ""
-  for entry in entries {
-    for _ in 0..@outline.depth(entry) { output.add("  ") }
-    output.add(@outline.heading(entry))
-    if @details.get(entry) is some(details) {
-      for locator in merging.merge(details.locators) { output.add(", {locator.printed(ranges)}") }
-      if details.reference_kind is some(kind) {
-        var targets = details.targets.sorted_by(target => line_of[target])
-        targets.dedup()
-        if not output.ends_with(".") { output.push('.') }
-        output.add(" {kind.label} {targets.map(target => @outline.full_name(target)).join("; ")}")
-      }
+  spec var shown = List<List<Locator>>()
+  for line, entry in entries {
+    invariant meaning.shows_the_given_pages(@lines, paths[..line], shown)
+    invariant output == meaning.printed_lines(@lines, paths, shown, options.ranges)
+    invariant output.size == 0 or output.bytes.last() == '\n'
+
+    details = @details.get(entry) else Details {}
+    prove @outline.has(entry) and details.stand_for(@lines, paths[line])
+    locators = merging.merge(details.locators)
+    prove meaning.is_merge_of(locators, meaning.locators_for(@lines, paths[line]))
+    spec before = output
+    spec start = meaning.line_start(paths[line], locators, options.ranges)
+    @print_start(edit output, entry, locators, options.ranges)
+    prove (output.bytes.last() == '.') == (start.last() == '.')
+    targets = in_index_order(details.targets, entries, line_of)
+    proof targets_are_listed(self, entries, entry, targets)
+    if details.reference_kind is some(kind) {
+      if not output.ends_with(".") { output.push('.') }
+      output.add(" {kind.label} ")
+      @print_names(edit output, targets)
     }
 
+    prove output == before + start + meaning.line_end(@lines, paths, paths[line], start)
     output.push('\n')
+    spec shown = shown + [locators]
   }
 
+  proof layout_is_index(@lines, meaning.Layout { entries: paths, locators: shown }, options, output)
   output
+}
+
+fn Index.print_start(
+  self,
+  edit output: Text,
+  entry: EntryId,
+  locators: [Locator],
+  style: RangeStyle,
+) {
+  claim output == old output + meaning.line_start(@outline.path(entry), locators, style)
+
+  for level in 0..@outline.depth(entry) {
+    invariant output == old output + repeated_byte(' ', 2 * level)
+
+    output.add("  ")
+  }
+
+  output.add(@outline.heading(entry))
+  spec headed = output
+  for at, locator in locators {
+    invariant output == headed + locators[..at].flat_map(done => ", " + done.spelling(style))
+
+    output.add(", {locator.printed(style)}")
+  }
+}
+
+fn Index.print_names(self, edit output: Text, entries: [EntryId]) {
+  spec names = @paths_of(entries).map(path => meaning.name_of(path))
+  claim output == old output + names.join("; ")
+
+  for at, entry in entries {
+    invariant output == old output + names[..at].join("; ")
+
+    if at > 0 { output.add("; ") }
+    output.add(@outline.full_name(entry))
+  }
+}
+
+// Returns where each entry is in the list.
+fn lines_by_entry(entries: [EntryId]) -> List<Size> {
+  claim every entry in entries { entry < result.size and entries.get(result[entry]) == entry }
+
+  var line_of = List<Size>.filled(entries.size, 0)
+  for line, entry in entries {
+    invariant line_of.size == entries.size
+    invariant every done in entries[..line] {
+      done < line_of.size and entries.get(line_of[done]) == done
+    }
+
+    line_of[entry] = line
+  }
+
+  line_of
+}
+
+// Returns each of the targets once, in the order that `entries` has them.
+fn in_index_order(targets: [EntryId], entries: [EntryId], line_of: [Size]) -> List<EntryId> {
+  proved require entries.all_distinct(entry => entry)
+  proved require every target in targets {
+    target < line_of.size and entries.get(line_of[target]) == target
+  }
+
+  claim result == entries.filter(entry => targets.has(entry))
+
+  var lines = targets.map(target => line_of[target])
+  lines.sort()
+  lines.dedup()
+  prove every line in lines { line < entries.size }
+  prove every line, entry in entries { lines.has(Size(line)) == targets.has(entry) }
+  proof ascending_lines_filter(entries, targets, lines)
+  lines.map(line => entries[line])
 }

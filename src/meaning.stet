@@ -5,7 +5,8 @@
 import ./collation { Order }
 import ./cycles { Walk }
 import ./markup { Line, ReferenceKind }
-import ./pages { Locator }
+import ./merging { spans }
+import ./pages { Locator, RangeStyle }
 
 // ## Lines
 
@@ -232,4 +233,72 @@ pub spec fn names_circular_entries(lines: [Line?], names: [Text], order: Order) 
       and names.size == circular.size
       and every at, name in names { name == name_of(circular[at]) }
   }
+}
+
+// ## The printed index
+
+// The entry on each printed line, and the locators that are shown for it.
+pub spec data Layout { entries: List<List<Text>>, locators: List<List<Locator>> }
+
+// The text has one line for each entry, in index order, and nothing else.
+pub spec fn is_index_of(lines: [Line?], order: Order, style: RangeStyle, text: [u8]) -> Bool {
+  any layout: Layout {
+    is_index_order(lines, layout.entries, order)
+      and shows_the_given_pages(lines, layout.entries, layout.locators)
+      and text == printed_lines(lines, layout.entries, layout.locators, style)
+  }
+}
+
+pub spec fn shows_the_given_pages(
+  lines: [Line?],
+  entries: [List<Text>],
+  locators: [List<Locator>],
+) -> Bool {
+  locators.size == entries.size
+    and every at, shown in locators { is_merge_of(shown, locators_for(lines, entries[at])) }
+}
+
+// R4: no page is lost, added or listed twice, and locators that merely adjoin stay apart.
+pub spec fn is_merge_of(shown: [Locator], given: [Locator]) -> Bool {
+  (every later in 0..shown.size {
+    every earlier in 0..later { shown[earlier].last < shown[later].first }
+  })
+    and (every page: Int { spans(shown, page, page) == spans(given, page, page) })
+    and every page: Int { spans(shown, page, page + 1) == spans(given, page, page + 1) }
+}
+
+// The index's first lines, as many as there are lists of locators.
+pub spec fn printed_lines(
+  lines: [Line?],
+  entries: [List<Text>],
+  locators: [List<Locator>],
+  style: RangeStyle,
+) -> [u8] {
+  decreases locators.size
+
+  if locators.size == 0 { return [] }
+  last = locators.size - 1
+  entry = entries.get(last) else return []
+  start = line_start(entry, locators[last], style)
+  printed_lines(lines, entries, locators[..last], style)
+    + start
+    + line_end(lines, entries, entry, start)
+    + "\n"
+}
+
+// The indent, the heading and the locators.
+pub spec fn line_start(entry: [Text], locators: [Locator], style: RangeStyle) -> [u8] {
+  heading = entry.last() else return []
+  repeated_byte(' ', 2 * (entry.size - 1))
+    + heading
+    + locators.flat_map(locator => ", " + locator.spelling(style))
+}
+
+// R8: each target is printed once, in the order of the index's own lines.
+pub spec fn line_end(lines: [Line?], entries: [List<Text>], entry: [Text], start: [u8]) -> [u8] {
+  targets = entries.filter(target => refers_to(lines, entry, target))
+  if targets.size == 0 { return [] }
+  period = if start.last() == '.' { "" } else { "." }
+  label = if has_reference(lines, entry, :see) { " See " } else { " See also " }
+  period + label + targets.map(target => name_of(target)).join("; ")
 }

@@ -2,7 +2,7 @@
 import ./pages { Locator }
 
 // Whether a single one of the locators has all the pages from `low` to `high`.
-spec fn spans(locators: [Locator], low: Int, high: Int) -> Bool {
+pub spec fn spans(locators: [Locator], low: Int, high: Int) -> Bool {
   any locator in locators { locator.first <= low and high <= locator.last }
 }
 

@@ -11,6 +11,17 @@ spec fn Index.paths_of(self, entries: [EntryId]) -> [List<Text>] {
   entries.map(entry => @outline.path(entry))
 }
 
+proof fn listed_entries_are_distinct(outline: Outline, entries: [EntryId]) {
+  require outline.is_listed_by(entries)
+  claim entries.all_distinct(entry => entry)
+
+  prove every j in 0..entries.size {
+    every i in 0..j { entries[i] != entries[j] }
+  } by {
+    if entries[i] == entries[j] { count_of_repeated(entries, i, j) }
+  }
+}
+
 proof fn entries_are_in_index_order(index: Index, entries: [EntryId], order: Order) {
   require index.stands_for_lines(), index.outline.is_listed_by(entries)
   require index.outline.is_nested(entries), index.outline.has_siblings_in_order(entries, order)
@@ -22,12 +33,7 @@ proof fn entries_are_in_index_order(index: Index, entries: [EntryId], order: Ord
     prove entries.has(EntryId(entry))
   }
 
-  prove every j in 0..entries.size {
-    every i in 0..j { entries[i] != entries[j] }
-  } by {
-    if entries[i] == entries[j] { count_of_repeated(entries, i, j) }
-  }
-
+  listed_entries_are_distinct(index.outline, entries)
   prove meaning.lists_each_entry_once(index.lines, paths)
   prove meaning.is_nested(paths)
   prove every entry in entries {
