@@ -73,6 +73,9 @@ pub fn format(input: [u8], options: Options) -> Text {
     names.size > 0 and meaning.names_circular_entries(lines, names, options.order)
   }
 
+  // **P6.** No input keeps it going forever.
+  claim terminates
+
   var index = read_index(input)
   index.resolve_references()
   entries = index.outline.sorted_entries(options.order)
@@ -119,6 +122,8 @@ fn read_index(input: [u8]) -> Index {
         and index.is_unresolved()
         and not meaning.has_conflict(index.lines)
     }
+
+    decreases if rest is some(bytes) { bytes.size + 1 } else { 0 }
 
     (text, after) = cut_line(unread)
     prove text == texts[line_number]

@@ -66,6 +66,17 @@ fn report_problem(problem: index.Problem) -> u8 {
 }
 
 fn main() -> u8 {
+  // **Rule 6.** Success prints just the index of what was read, and a listed failure prints
+  // nothing.
+  claim if result == 0 {
+    any read_input(_) returned bytes {
+      any index.format(formatted, _) returned text { formatted == bytes and io.printed() == text }
+    }
+  }
+
+  claim if 1 <= result <= 4 { io.printed() == "" }
+  claim result <= 5
+
   command = parse_arguments(Env.args()) else return report(2, "usage: backindex [options] [FILE]")
   input = read_input(command.file) catch error { return report_read_error(error, command.file) }
   output = index.format(input, command.options) catch problem { return report_problem(problem) }
