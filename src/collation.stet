@@ -15,9 +15,7 @@ pub fn sort_form(text: Str, order: Order) -> List<u8> {
 
   // A break is held back until something follows it, which drops empty words and parts.
   var form = List<u8>(), held_break: u8? = none
-  for at, byte in text.bytes {
-    invariant form.size + (if held_break is none { 0 } else { 1 }) <= at
-
+  for byte in text.bytes {
     match byte {
       ',' | '(' => held_break = part_break
       ' ' | '-' => if order == :word and held_break is none { held_break = word_break }

@@ -66,6 +66,7 @@ fn find_components(steps: [Step]) -> Map<Int, Int> {
     if search.positions.has(step.from) { continue }
     search.open_entry(step.from, targets)
     while search.roots.last() is some(root) {
+      // Each move keeps the search valid, and brings it nearer to its end.
       invariant search.steps == steps, search.is_valid()
       decreases (search.steps_to_new_entries(), search.stacked())
 

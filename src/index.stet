@@ -81,15 +81,7 @@ pub fn format(input: [u8], options: Options) -> Text {
   entries = index.outline.sorted_entries(options.order)
   proof entries_are_in_index_order(index, entries, options.order)
   names = index.circular_names(entries)
-  if not names.is_empty() {
-    proof listing_names_circular_entries(
-      lines,
-      meaning.Listing { entries: index.paths_of(entries) },
-      names,
-      options.order,
-    )
-    fail Problem.circular(names)
-  }
+  if not names.is_empty() { fail Problem.circular(names) }
 
   proof circular_entry_is_listed(lines, index.paths_of(entries))
   index.printed(entries, options)
@@ -202,13 +194,10 @@ fn add_path(edit outline: Outline, line: Line, earlier: ProofOnly<List<Line?>>) 
   for at, level in line.path {
     invariant outline.has(parent) and outline.path(parent) == headings[..at]
     invariant outline_grew(old outline, outline, line, at)
-    invariant every done in 0..at { not meaning.changes_key_at(earlier, line, done) }
 
     spec before = outline
     id = outline.add(parent, level.heading)
     prove outline.paths[id] == headings[..at + 1]
-    prove meaning.key_given(line, headings[..at + 1]) == level.key
-    prove outline.keys.get(id) == (old outline).keys.get(id)
     proof key_is_known(old outline, outline.paths, id, earlier)
     prove meaning.changes_key_at(earlier, line, at)
       == (level.key is some(key) and outline.keys.get(id) is some(given) and given != key)
@@ -376,8 +365,6 @@ fn Index.print_names(self, edit output: Text, entries: [EntryId]) {
   claim output == old output + names.join("; ")
 
   for at, entry in entries {
-    invariant output == old output + names[..at].join("; ")
-
     if at > 0 { output.add("; ") }
     output.add(@outline.full_name(entry))
   }
@@ -388,14 +375,7 @@ fn lines_by_entry(entries: [EntryId]) -> List<Size> {
   claim every entry in entries { entry < result.size and entries.get(result[entry]) == entry }
 
   var line_of = List<Size>.filled(entries.size, 0)
-  for line, entry in entries {
-    invariant line_of.size == entries.size
-    invariant every done in entries[..line] {
-      done < line_of.size and entries.get(line_of[done]) == done
-    }
-
-    line_of[entry] = line
-  }
+  for line, entry in entries { line_of[entry] = line }
 
   line_of
 }

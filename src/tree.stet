@@ -29,7 +29,6 @@ pub fn Children.new(parents: [Size?]) -> Children {
   var first_root: Size? = none
   var first_child = List<Size?>.filled(parents.size, none), next_sibling = copy first_child
   for node in reverse 0..parents.size {
-    invariant first_child.size == parents.size and next_sibling.size == parents.size
     invariant is_first_child(parents, none, node, first_root)
     invariant every parent, child in first_child {
       is_first_child(parents, Size(parent), node, child)

@@ -67,8 +67,6 @@ proof fn new_path_is_unmentioned(outline: Outline, lines: [Line?], path: [Text])
 proof fn entry_has_path(outline: Outline, lines: [Line?], path: [Text]) {
   require has_entries(outline.paths, lines)
   claim meaning.is_entry(lines, path) == outline.paths.has(path)
-
-  if path.size > 0 and not outline.paths.has(path) { new_path_is_unmentioned(outline, lines, path) }
 }
 
 proof fn key_is_known(before: Outline, paths: [List<Text>], entry: EntryId, lines: [Line?]) {
@@ -110,21 +108,9 @@ spec fn has_details(details: Map<EntryId, Details>, paths: [List<Text>], lines: 
     and every entry, path in paths { details_of(details, EntryId(entry)).stand_for(lines, path) }
 }
 
-proof fn unmentioned_has_no_locators(lines: [Line?], path: [Text]) {
-  require every line in lines { meaning.entry_of(line) != path }
-  claim meaning.locators_for(lines, path).size == 0
-}
-
 proof fn new_entries_have_no_details(before: Index, after: Outline) {
   require before.stands_for_lines(), before.outline.paths.is_prefix_of(after.paths)
   claim has_details(before.details, after.paths, before.lines)
-
-  prove every entry in before.outline.paths.size..after.paths.size {
-    details_of(before.details, EntryId(entry)).stand_for(before.lines, after.paths[entry])
-  } by {
-    new_path_is_unmentioned(before.outline, before.lines, after.paths[entry])
-    unmentioned_has_no_locators(before.lines, after.paths[entry])
-  }
 }
 
 proof fn other_details_stay(

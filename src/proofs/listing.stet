@@ -14,12 +14,6 @@ spec fn Index.paths_of(self, entries: [EntryId]) -> [List<Text>] {
 proof fn listed_entries_are_distinct(outline: Outline, entries: [EntryId]) {
   require outline.is_listed_by(entries)
   claim entries.all_distinct(entry => entry)
-
-  prove every j in 0..entries.size {
-    every i in 0..j { entries[i] != entries[j] }
-  } by {
-    if entries[i] == entries[j] { count_of_repeated(entries, i, j) }
-  }
 }
 
 proof fn entries_are_in_index_order(index: Index, entries: [EntryId], order: Order) {
@@ -85,10 +79,6 @@ proof fn steps_stand_for_lines(index: Index, steps: [cycles.Step]) {
     any line in index.lines { is_step_of(line, paths, step) }
   } by {
     prove index.is_step(step.from, step.to)
-    prove details_of(index.details, EntryId(step.from)).targets.has(EntryId(step.to))
-    prove step.from < paths.size and step.to < paths.size
-    prove meaning.refers_to(index.lines, paths[step.from], paths[step.to])
-    prove not meaning.has_reference(index.lines, paths[step.from], :see_also)
   }
 
   prove every line in index.lines {
@@ -97,14 +87,9 @@ proof fn steps_stand_for_lines(index: Index, steps: [cycles.Step]) {
     }
   } by {
     entry_has_path(index.outline, index.lines, meaning.target_of(line))
-    prove paths.has(meaning.entry_of(line)) and paths.has(meaning.target_of(line))
     if paths.find_where(path => path == meaning.entry_of(line)) is some(from)
         and paths.find_where(path => path == meaning.target_of(line)) is some(to) {
-      prove meaning.has_reference(index.lines, paths[from], :see)
-      prove meaning.refers_to(index.lines, paths[from], paths[to])
-      prove details_of(index.details, EntryId(from)).targets.has(EntryId(to))
       prove steps.has(cycles.Step { from, to })
-      prove is_step_of(line, paths, cycles.Step { from, to })
     }
   }
 }
@@ -149,30 +134,10 @@ proof fn circular_by_steps(index: Index, steps: [cycles.Step], entry: EntryId) {
   }
 }
 
-proof fn listing_names_circular_entries(
-  lines: [Line?],
-  listing: meaning.Listing,
-  names: [Text],
-  order: Order,
-) {
-  spec circular = listing.entries.filter(entry => meaning.is_circular(lines, entry))
-
-  require meaning.is_index_order(lines, listing.entries, order), names.size == circular.size
-  require every at, name in names { name == meaning.name_of(circular[at]) }
-
-  claim meaning.names_circular_entries(lines, names, order)
-}
-
 proof fn circular_entry_is_listed(lines: [Line?], entries: [List<Text>]) {
   require meaning.lists_each_entry_once(lines, entries)
   require entries.filter(entry => meaning.is_circular(lines, entry)).size == 0
   claim not meaning.has_circular_entry(lines)
 
   prove every entry in entries { not meaning.is_circular(lines, entry) }
-  prove every line in lines {
-    meaning.entry_of(line).size == 0 or not meaning.is_circular(lines, meaning.entry_of(line))
-  } by {
-    path = meaning.entry_of(line)
-    prove path.size == 0 or entries.has(path[..path.size])
-  }
 }

@@ -53,20 +53,13 @@ proof fn targets_are_listed(index: Index, entries: [EntryId], entry: EntryId, ta
 
   filter_by_paths(index, entries, entry)
   path = index.outline.paths[entry]
-  prove details.stand_for(index.lines, path)
-  prove every target in targets { details.reference_kind is not none } by {
-    prove details.targets.has(target)
-    prove meaning.refers_to(index.lines, path, index.outline.paths[target])
-  }
 
   prove every line in index.lines {
     if meaning.entry_of(line) == path and meaning.kind_of(line) is not none { targets.size > 0 }
   } by {
     entry_has_path(index.outline, index.lines, meaning.target_of(line))
     if index.outline.paths.find_where(each => each == meaning.target_of(line)) is some(target) {
-      prove details.targets.has(EntryId(target))
       prove entries.has(EntryId(target))
-      prove targets.has(EntryId(target))
     }
   }
 }
