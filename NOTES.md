@@ -1,6 +1,9 @@
 # Notes
 
 ## Open questions about the spec
+- Should a U+FEFF at the start of a later line be skipped too? Joining two files that each have a byte
+  order mark puts one there. The spec skips only the input's first, so the other becomes part of a
+  heading, and moving that line to the top changes the index, against P5 and rule 5.
 - Is `also` a word in `a | see also>b`? Words are taken to end at spaces and tabs, so this is a `see`
   to the entry `also > b`, while `a | see also > b` is a `see also` with an empty level, and malformed.
 - What if the index can't be written? The table of failures has no row for it. The program says

@@ -10,6 +10,12 @@ test index_of {
   "a>b>c>d>e>f | 1"                  => "a\n  b\n    c\n      d\n        e\n          f, 1\n"
 }
 
+// This is the one known exception to P5. NOTES.md has the question.
+test "a line's leading U+FEFF is skipped only if that line comes first" {
+  expect index_of("\u{feff}a | 2\na | 1") == "a, 1, 2\n"
+  expect index_of("a | 1\n\u{feff}a | 2") == "a, 1\n\u{feff}a, 2\n"
+}
+
 test "a key holds everywhere, even if it's given on an ancestor or a later line" {
   expect index_of("a | 1\nb | 2\na @ c > x | 3") == "b, 2\na, 1\n  x, 3\n"
   expect index_of("a @ k  k | 1\na @ k k | 2") == "a, 1, 2\n"

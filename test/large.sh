@@ -53,3 +53,10 @@ check_last_line() {
 check_last_line '0|1-1' 1 'malformed'
 check_last_line '0|see 1' 4 'conflict'
 check_last_line 'a|see 1200000' 4 'unknown target'
+
+# Headings of 3 MB, with escapes and odd spacing, that differ only in their last letters.
+long() { WORD=$1 awk 'BEGIN { for (i = 0; i < 500000; i++) printf "%s", ENVIRON["WORD"] }'; }
+written=$(long 'x\>y  ')
+heading=$(long 'x>y ')
+printf '%sB | 2\n%sa | see %sB\n' "$written" "$written" "$written" | "$PROGRAM" > out
+printf '%sa. See %sB\n%sB, 2\n' "$heading" "$heading" "$heading" | cmp - out
