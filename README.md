@@ -13,24 +13,54 @@ Build it with `stet build -o tmp/backindex`, and then:
       green, 321–28, 329
 
 ## What's proved
-These hold for every call that returns.
-- In every style, the digits that are chosen for a range's end expand to exactly that end (P1). For
-  `minimal`, no shorter suffix would (P2). An end in the input is expanded by the same rule.
-  See src/pages.stet.
+The proofs hold for any input, on runs that don't panic or run out of memory. They take two functions
+at their word, and those are only tested: `parse_line`, which says what one line holds or that it's
+malformed, and `sort_form`, which says how a heading or a key sorts.
+
+**The whole index.** These are claims on `format` in src/index.stet, about the very text that it
+returns. src/meaning.stet defines their words.
+- Every entry that the lines create prints exactly once, indented under its parent, and nothing else
+  prints. Siblings are in order of their sort forms, and then of their headings.
+- An entry shows exactly the pages that its lines give it, ascending and with none twice. Locators
+  that merely adjoin stay apart.
+- It shows exactly the targets that its lines give it, once each and in index order, after the right
+  `See` or `See also`. Every target is an entry, and no `see` steps lead in a circle.
+- The input is refused exactly when it has a malformed line, a conflict, an unknown target or a
+  circular entry. The first of those kinds is reported, with its lowest line, or with just the
+  circular entries in index order.
+- Formatting always comes to an end.
+
+**Its parts.**
+- A locator's text is accepted exactly when R3 allows it, and read as the pages that R3 gives. Each
+  style keeps exactly the digits that R5 says, and they expand to exactly the range's end (P1). For
+  `minimal`, no shorter suffix would (P2). See src/pages.stet.
 - Merging gives ascending locators that share no page, and that cover exactly the pages that were
-  given (P3). Locators that merely adjoin stay apart. See src/merging.stet.
+  given (P3). See src/merging.stet.
 - Given a list of steps, the cycle finder names an entry exactly when one or more of them lead from
-  it back to it (P4). See src/cycles.stet.
+  it back to it (P4). It always ends, and never panics. See src/cycles.stet.
+
+**The command.** When `main` returns 0, it has printed just the index of the bytes that it read. When
+it returns 1 to 4, it has printed nothing to standard output. See src/main.stet.
 
 ## What's only tested
-- How many digits `chicago` and `full` keep.
-- Reading the lines, sorting, finding conflicts and unknown targets, gathering the locators and steps
-  for the proved functions, and printing their answers. The whole program is compared with a plain
-  model, in src/model.tests.
-- Shuffling or repeating valid lines never changes the output (P5).
-- Any input gives an index or a listed failure (P6). That includes a chain of 100,000 `see` steps,
-  and inputs near the size limit, in test/large.sh.
+- What one line holds, or that it's malformed: the three forms, escapes, spacing, comments, and
+  splitting a list of locators. That's compared with a plain reader, src/model_markup.tests, on every
+  short arrangement of the marks, and with each byte put at each place in some sample lines.
+- That sort forms compare as R6 and R7 say.
+- The arguments and their defaults, reading the file, the size limit, and each failure's message and
+  exit code.
+- Shuffling or repeating valid lines never changes the output (P5). NOTES.md has the one known
+  exception, a U+FEFF that begins a line.
+- No input makes the program panic, so any input gives an index or a listed failure (P6). That
+  includes a chain of 100,000 `see` steps, and inputs near the size limit, in test/large.sh.
 
-The limits in package.stet are checked at run time: it can read only a file that's named on its
-command line, and can change none. The worst 16 MiB inputs that were tried, with millions of
-entries, took under 3 seconds and 900 MB.
+The whole program is also compared with a plain model, src/model.tests, in both orders and every
+style. It has to give the model's exact output or failure on the books that src/books.tests
+generates, on damaged copies of them, and on random bytes.
+
+## What's checked at run time
+The limits in package.stet: it can read only a file that's named on its command line, and can change
+none. Any index or sum that the compiler couldn't prove safe is checked too, and would panic.
+
+Nothing limits time or memory. The worst 16 MiB inputs that were tried, with millions of entries,
+took under 3 seconds and 900 MB.
