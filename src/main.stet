@@ -75,7 +75,11 @@ fn main() -> u8 {
   }
 
   claim if 1 <= result <= 4 { io.printed() == "" }
-  claim result <= 5
+
+  // Any input that can be read is formatted, and its index is printed unless the writing fails.
+  claim index.format called or read_input failed _ or parse_arguments returned none
+  claim (1 <= result <= 4) == not index.format returned _
+  claim result <= 4 or (result == 5 and io.with_stdout failed _)
 
   command = parse_arguments(Env.args()) else return report(2, "usage: backindex [options] [FILE]")
   input = read_input(command.file) catch error { return report_read_error(error, command.file) }
