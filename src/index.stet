@@ -311,20 +311,22 @@ fn Index.printed(self, entries: [EntryId], options: Options) -> Text {
     invariant output == meaning.printed_lines(@lines, paths, shown, options.ranges)
     invariant output.size == 0 or output.bytes.last() == '\n'
 
+    spec before = output
+    @print_heading(edit output, entry)
     details = @details.get(entry) else Details {}
     prove @outline.has(entry) and details.stand_for(@lines, paths[line])
     locators = merging.merge(details.locators)
     prove meaning.is_merge_of(locators, meaning.locators_for(@lines, paths[line]))
-    spec before = output
     spec start = meaning.line_start(paths[line], locators, options.ranges)
-    @print_start(edit output, entry, locators, options.ranges)
+    print_locators(edit output, locators, options.ranges)
+    prove output == before + start
     prove (output.bytes.last() == '.') == (start.last() == '.')
-    targets = in_index_order(details.targets, entries, line_of)
+    spec targets = entries.filter(target => details.targets.has(target))
     proof targets_are_listed(self, entries, entry, targets)
     if details.reference_kind is some(kind) {
       if not output.ends_with(".") { output.push('.') }
       output.add(" {kind.label} ")
-      @print_names(edit output, targets)
+      @print_names(edit output, in_index_order(details.targets, entries, line_of))
     }
 
     prove output == before + start + meaning.line_end(@lines, paths, paths[line], start)
@@ -336,14 +338,10 @@ fn Index.printed(self, entries: [EntryId], options: Options) -> Text {
   output
 }
 
-fn Index.print_start(
-  self,
-  edit output: Text,
-  entry: EntryId,
-  locators: [Locator],
-  style: RangeStyle,
-) {
-  claim output == old output + meaning.line_start(@outline.path(entry), locators, style)
+fn Index.print_heading(self, edit output: Text, entry: EntryId) {
+  spec path = @outline.path(entry)
+  claim path.last() is some(heading)
+    and output == old output + repeated_byte(' ', 2 * (path.size - 1)) + heading
 
   for level in 0..@outline.depth(entry) {
     invariant output == old output + repeated_byte(' ', 2 * level)
@@ -352,12 +350,12 @@ fn Index.print_start(
   }
 
   output.add(@outline.heading(entry))
-  spec headed = output
-  for at, locator in locators {
-    invariant output == headed + locators[..at].flat_map(done => ", " + done.spelling(style))
+}
 
-    output.add(", {locator.printed(style)}")
-  }
+fn print_locators(edit output: Text, locators: [Locator], style: RangeStyle) {
+  claim output == old output + locators.flat_map(locator => ", " + locator.spelling(style))
+
+  for locator in locators { output.add(", {locator.printed(style)}") }
 }
 
 fn Index.print_names(self, edit output: Text, entries: [EntryId]) {
