@@ -56,6 +56,9 @@ fn is_number(digits: [u8]) -> Bool {
 fn parse_page(digits: [u8]) -> Page? {
   claim every page: Page { (result == page) == (digits == decimal(page)) }
 
+  // **Limits.** The other claims take their bounds from `Page`, so this one states the spec's.
+  claim (result is not none) == (is_numeral(digits) and 1 <= value_of_digits(digits, 10) <= 999_999)
+
   proof one_decimal(digits)
   if not is_number(digits) { return none }
   Page.of(try digits.parse_digits(10))
