@@ -66,11 +66,15 @@ fn report_problem(problem: index.Problem) -> u8 {
 }
 
 fn main() -> u8 {
-  // **Rule 6.** Success prints just the index of what was read, and a listed failure prints
-  // nothing.
+  // **Rule 6.** Success prints just the index of all that was read, with the options that were
+  // given, and a listed failure prints nothing.
   claim if result == 0 {
-    any read_input(_) returned bytes {
-      any index.format(formatted, _) returned text { formatted == bytes and io.printed() == text }
+    any parse_arguments(_) returned some(given) {
+      any io.Reader.read_all(_, _) returned bytes {
+        any index.format(formatted, options) returned text {
+          formatted == bytes and options == given.options and io.printed() == text
+        }
+      }
     }
   }
 
