@@ -39,16 +39,17 @@ returns. src/meaning.stet defines their words.
 - Given a list of steps, the cycle finder names an entry exactly when one or more of them lead from
   it back to it (P4). It always ends, and never panics. See src/cycles.stet.
 
-**The command.** When `main` returns 0, it has printed just the index of the bytes that it read. When
-it returns 1 to 4, it has printed nothing to standard output. See src/main.stet.
+**The command.** When it exits with 0, it has printed just the index of all the bytes that it read,
+with the options that it took from its arguments. When it exits with 1 to 4, it has printed nothing to
+standard output. See src/main.stet.
 
 ## What's only tested
 - What one line holds, or that it's malformed: the three forms, escapes, spacing, comments, and
   splitting a list of locators. That's compared with a plain reader, src/model_markup.tests, on every
   short arrangement of the marks, and with each byte put at each place in some sample lines.
 - That sort forms compare as R6 and R7 say.
-- The arguments and their defaults, reading the file, the size limit, and each failure's message and
-  exit code.
+- What the arguments mean and their defaults, opening the right file, the size limit, and each
+  failure's message and exit code.
 - Shuffling or repeating valid lines never changes the output (P5). NOTES.md has the one known
   exception, a U+FEFF that begins a line.
 - No input makes the program panic, so any input gives an index or a listed failure (P6). That
@@ -63,4 +64,4 @@ The limits in package.stet: it can read only a file that's named on its command 
 none. Any index or sum that the compiler couldn't prove safe is checked too, and would panic.
 
 Nothing limits time or memory. The worst 16 MiB inputs that were tried, with millions of entries,
-took under 3 seconds and 900 MB.
+took about 5 seconds and under 900 MB.
