@@ -3,11 +3,19 @@
 ## Open questions about the spec
 - Should a U+FEFF at the start of a later line be skipped too? Joining two files that each have a byte
   order mark puts one there. The spec skips only the input's first, so the other becomes part of a
-  heading, and moving that line to the top changes the index, against P5 and rule 5.
+  heading. With no warning, `tea | 1` and `tea | 2` then print as two entries that look alike, the
+  second after `z`, and a conflict between them is missed. Moving that line to the top changes the
+  index, against P5 and rule 5. Skipping one at the start of every line would mend all of that.
+- Should headings that only look alike be one entry? By R1 and R2 they aren't, so `tea` followed by a
+  no-break space prints apart from `tea`, and so do the two ways to encode `é`.
+- How does one write a `see` to a heading whose first word is `also`? There's no way, since
+  `a | see also ran` is a `see also` to `ran`. If `ran` is an entry too, nothing is reported.
+- May a heading hold `: ` or `; `, which also join printed targets? It's allowed, so
+  `a: b | see a > b` prints `a: b. See a: b`, which looks like a circle to a reader.
 - Is `also` a word in `a | see also>b`? Words are taken to end at spaces and tabs, so this is a `see`
   to the entry `also > b`, while `a | see also > b` is a `see also` with an empty level, and malformed.
 - What if the index can't be written? The table of failures has no row for it. The program says
-  `unwritable: standard output` and exits with 5.
+  `unwritable: standard output` and exits with 5, and what was already written stays.
 
 ## Rules that must always hold
 1. A reader who expands a printed range gets the pages that the indexer meant.
@@ -29,4 +37,5 @@
 - An entry may have several `see` targets, and each is a step. A `see` to the entry itself is
   circular, and not a conflict.
 - Keys are compared as written, after R1, so `a @ x` and `a @ X` conflict though they sort alike.
-- If the reader of the output goes away, the program ends quietly with 141.
+- A FILE that's cut short while it's being read is `unreadable`.
+- If the reader of the output goes away before it's all written, the program ends quietly with 141.
