@@ -5,15 +5,21 @@ test index_of {
   "\u{feff}"                         => ""
   "\n# nothing\r\n \t\n"             => ""
   "\u{feff}# note\r\nb | 2\r\na | 1" => "a, 1\nb, 2\n"
-  "a | 1\n\u{feff}a | 2"             => "a, 1\n\u{feff}a, 2\n"
+  "a | 1\n\u{feff}a | 2"             => "a, 1, 2\n"
   "tea | 321-5, 324-328, 329"        => "tea, 321–28, 329\n"
   "a>b>c>d>e>f | 1"                  => "a\n  b\n    c\n      d\n        e\n          f, 1\n"
 }
 
-// This is the one known exception to P5. NOTES.md has the question.
-test "a line's leading U+FEFF is skipped only if that line comes first" {
-  expect index_of("\u{feff}a | 2\na | 1") == "a, 1, 2\n"
-  expect index_of("a | 1\n\u{feff}a | 2") == "a, 1\n\u{feff}a, 2\n"
+test "a byte order mark is skipped whether or not its line comes first" {
+  expect index_of(each("\u{feff}a | 2\na | 1", "a | 1\n\u{feff}a | 2")) == "a, 1, 2\n"
+}
+
+test "a U+FEFF anywhere but at the start of a line is an ordinary character" {
+  expect index_of("tea | 1\n \u{feff}tea | 2\nt\u{feff}ea | 3\n")
+    == "tea, 1\nt\u{feff}ea, 3\n\u{feff}tea, 2\n"
+  expect index_of("\u{feff}\t\u{feff}tea | 2") == "\u{feff}tea, 2\n"
+  expect index_of("a >\u{feff}b | 1") == "a\n  \u{feff}b, 1\n"
+  expect index_of(each(" \u{feff}", " \u{feff}# note", "a | 1\u{feff}")) fails Problem.malformed(1)
 }
 
 test "a key holds everywhere, even if it's given on an ancestor or a later line" {

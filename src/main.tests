@@ -71,6 +71,40 @@ test "the examples of bad input" with scenarios {
   })
 }
 
+test "chapter files that begin with byte order marks can be joined" with scenarios {
+  with_tool(() => {
+    expect run_command("", "\u{feff}tea | 1\nzoo | 3\n\u{feff}tea | 2\n")
+      == prints("tea, 1, 2\nzoo, 3\n")
+    expect run_command(
+      "",
+      "\u{feff}\u{feff}tea | 1\nzoo | 3\n\u{feff}\u{feff}\u{feff}  tea > green | 2\n",
+    ) == prints("tea, 1\n  green, 2\nzoo, 3\n")
+  })
+}
+
+test "a joined chapter may open with a comment or a blank line, or be empty" with scenarios {
+  chapters = [
+    "\u{feff}# chapter 1\r\ntea | 11-14\r\n",
+    "\u{feff}# chapter 2\r\ntea | 14-16\r\n",
+    "\u{feff}\r\nchai | see tea\r\n",
+    "\u{feff}",
+  ]
+
+  with_tool(() => {
+    scenarios.write_file("book.idx", chapters.join(""))
+    expect run_command("book.idx") == prints("chai. See tea\ntea, 11–16\n")
+  })
+}
+
+test "a conflict or a circle between joined chapters is reported" with scenarios {
+  with_tool(() => {
+    expect run_command("", "\u{feff}chai | see tea\ntea | 3\n\u{feff}chai | 9\n")
+      == refuses(4, "conflict: line 3")
+    expect run_command("", "\u{feff}a | see b\nb > c | 1\n\u{feff}b | see a\n")
+      == refuses(4, "circular: a\ncircular: b")
+  })
+}
+
 test "arguments come in any order, and a dash is standard input" with scenarios {
   arguments = each("- --ranges full --order letter", "--order letter - --ranges full")
   with_tool(() => {
