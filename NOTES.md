@@ -1,11 +1,6 @@
 # Notes
 
 ## Open questions about the spec
-- Should a U+FEFF at the start of a later line be skipped too? Joining two files that each have a byte
-  order mark puts one there. The spec skips only the input's first, so the other becomes part of a
-  heading. With no warning, `tea | 1` and `tea | 2` then print as two entries that look alike, the
-  second after `z`, and a conflict between them is missed. Moving that line to the top changes the
-  index, against P5 and rule 5. Skipping one at the start of every line would mend all of that.
 - Should headings that only look alike be one entry? By R1 and R2 they aren't, so `tea` followed by a
   no-break space prints apart from `tea`, and so do the two ways to encode `é`.
 - How does one write a `see` to a heading whose first word is `also`? There's no way, since
@@ -22,16 +17,16 @@
 2. No page is lost from an entry, none is added, and none is listed twice.
 3. No reader is sent in a circle by `see`, and no entry is called circular unless it is.
 4. No reader is sent to an entry that isn't in the index.
-5. The order of the lines, and repeating them, never changes the index.
+5. The order of the lines, and repeating them, never changes the index, whatever they begin with.
 6. Any input gives either the whole index, or one listed failure and no output.
+7. Putting byte order marks at the start of any lines never changes the index or the failure, so long
+   as the input stays within the size limit.
 
 ## Other rules that a user would notice
 - Any argument that starts with `-`, apart from `-` and the two options, is an unknown option. That
   includes `--help`, `--` and `--order=word`. Name such a file as `./-x`.
 - An empty FILE, or a path that goes through a file, is `missing`. A folder is `unreadable`, and
   standard input that can't be read is `unreadable: -`.
-- The byte order mark counts toward the size limit. Anywhere but at the very start, it's an ordinary
-  character.
 - A CR that no LF follows is malformed, even at the end of the input.
 - `see` and `see also` have to be in lower case.
 - An entry may have several `see` targets, and each is a step. A `see` to the entry itself is

@@ -126,13 +126,21 @@ pub fn written(edit rng: Rng, lines: [Line]) -> Text {
     texts.push(written_line(edit rng, line))
   }
 
-  var input = if rng.chance(0.2) { "\u{feff}" } else { "" }
+  var input = byte_order_marks(edit rng)
   for at, text in texts {
     input.add(text)
-    if at + 1 < texts.size or rng.chance(0.5) { input.add(pick(edit rng, ["\n", "\r\n"])) }
+    if at + 1 < texts.size or rng.chance(0.5) {
+      input.add(pick(edit rng, ["\n", "\r\n"]))
+      input.add(byte_order_marks(edit rng))
+    }
   }
 
   input
+}
+
+// What may begin a line. It's most often nothing.
+pub fn byte_order_marks(edit rng: Rng) -> Text {
+  "\u{feff}".repeat(pick(edit rng, [0, 0, 0, 0, 1, 1, 2, 5]))
 }
 
 fn written_line(edit rng: Rng, line: Line) -> Text {

@@ -194,12 +194,42 @@ test "P5: shuffling or repeating valid lines never changes the output" (
     == index.format(books.written(edit rng, valid), options)
 }
 
+// This moves the written lines, so it takes along whatever they begin with, seen or not.
+test "P5: a line means the same wherever it's moved or copied to" (
+  seed: u64,
+  count: LineCount,
+  options: index.Options,
+) {
+  var rng = random.new(seed), changed = List<Text>()
+  valid = books.random_book(edit rng, count, :valid)
+  input = books.written(edit rng, valid)
+  for line in input.split('\n') { changed.grow_by(1 + rng.below(3), "{line}\n") }
+  rng.shuffle(edit changed)
+  expect index.format(changed.join(""), options) == index.format(input, options)
+}
+
 // Each edit puts a piece of the markup, or any byte, in place of a few bytes of a valid input.
 const pieces: List<Text> = [
-  "", "\n", "\r", " ", "\\", "|", ">", "@", "#", ",", "-", "–", "0", "999999", "see ", "also ",
+  "",
+  "\n",
+  "\r",
+  " ",
+  "\\",
+  "|",
+  ">",
+  "@",
+  "#",
+  ",",
+  "-",
+  "–",
+  "0",
+  "999999",
+  "see ",
+  "also ",
+  "\u{feff}",
 ]
 
-type Piece = Int where 0 <= it < 16
+type Piece = Int where 0 <= it < 17
 type Removed = Int where 0 <= it <= 3
 type Insertion = piece(Piece) | byte(u8)
 data Edit { position: u16, removed: Removed, insertion: Insertion }
@@ -238,6 +268,23 @@ test "P6: a book with one edit gives the model's index or failure" (
     for (removed, insertion) in edits {
       change = Edit { position: u16.wrap(rng.next()), removed, insertion }
       check_against_model(damaged(input, change), options)
+    }
+  })
+}
+
+test "P7: byte order marks at the start of any lines never change the index or the failure" (
+  seed: u64,
+  change: Edit,
+) with scenarios {
+  var rng = random.new(seed)
+  with_tool(() => {
+    for worst in books.Worst.all {
+      lines = books.random_book(edit rng, 12, worst)
+      intact = books.written(edit rng, lines).into_bytes()
+      for input in [copy intact, damaged(intact, change)] {
+        marked = input.split('\n').map(line => concat([books.byte_order_marks(edit rng), line]))
+        expect run_command("", marked.join("\n")) == run_command("", input)
+      }
     }
   })
 }

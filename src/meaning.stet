@@ -10,16 +10,41 @@ import ./pages { Locator, RangeStyle }
 
 // ## Lines
 
-// The input's lines, without their endings. Line N is at position N - 1.
+// The input's lines, without their leading byte order marks or their endings. Line N is at position
+// N - 1. The claims on `format` know the input only by these.
 pub spec fn texts_of(input: [u8]) -> [List<u8>] {
-  split_lines(input.strip_prefix([0xef, 0xbb, 0xbf]) else input)
-}
-
-pub spec fn split_lines(input: [u8]) -> [List<u8>] {
+  claim result.size >= 1
   decreases input.size
 
+  if input.strip_prefix([0xef, 0xbb, 0xbf]) is some(unmarked) { return texts_of(unmarked) }
   end = input.find('\n') else return [input]
-  [input[..end].strip_suffix("\r") else input[..end]] + split_lines(input[end + 1..])
+  [input[..end].strip_suffix("\r") else input[..end]] + texts_of(input[end + 1..])
+}
+
+// **Rule 5.** Lines are read just as they would be in a file of their own, whatever comes before.
+pub proof fn joining_changes_no_line(earlier: [u8], later: [u8]) {
+  spec texts = texts_of(earlier)
+
+  require earlier.size == 0 or earlier.last() == '\n'
+
+  claim texts_of(earlier + later) == texts[..texts.size - 1] + texts_of(later)
+
+  decreases earlier.size
+
+  if earlier.strip_prefix([0xef, 0xbb, 0xbf]) is some(unmarked) {
+    joining_changes_no_line(unmarked, later)
+  } else if earlier.find('\n') is some(end) {
+    joining_changes_no_line(earlier[end + 1..], later)
+  }
+}
+
+// **Rule 7.** One more byte order mark at the start of any line changes no line, nor its number.
+pub proof fn marking_changes_no_line(earlier: [u8], later: [u8]) {
+  require earlier.size == 0 or earlier.last() == '\n'
+  claim texts_of(earlier + "\u{feff}" + later) == texts_of(earlier + later)
+
+  joining_changes_no_line(earlier, later)
+  joining_changes_no_line(earlier, "\u{feff}" + later)
 }
 
 // The proofs take `parse_line` at its word, whatever it returns.

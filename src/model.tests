@@ -17,10 +17,12 @@ type Entry = List<Text>
 
 pub fn run(input: [u8], options: Options) -> Outcome {
   var lines = List<Line>(), numbers = List<Int>()
-  parts = (input.strip_prefix([0xef, 0xbb, 0xbf]) else input).split('\n').list()
+  parts = input.split('\n').list()
   for at, part in parts {
     is_crlf = at + 1 < parts.size and part.last() == '\r'
-    match model_markup.read_line(if is_crlf { part[..part.size - 1] } else { part }) {
+    var text = if is_crlf { part[..part.size - 1] } else { part }
+    while text.starts_with([0xef, 0xbb, 0xbf]) { text = text[3..] }
+    match model_markup.read_line(text) {
       :ignored => {}
       :malformed => return :malformed(at + 1)
       :line(line) => {

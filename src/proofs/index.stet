@@ -2,7 +2,7 @@
 part of index
 
 spec fn texts_left(rest: [u8]?) -> [List<u8>] {
-  if rest is some(unread) { meaning.split_lines(unread) } else { [] }
+  if rest is some(unread) { meaning.texts_of(unread) } else { [] }
 }
 
 spec fn Index.stands_for_lines(self) -> Bool {
