@@ -29,6 +29,9 @@ returns. src/meaning.stet defines their words.
   circular entry. The first of those kinds is reported, with its lowest line, or with just the
   circular entries in index order.
 - Formatting always comes to an end.
+- All of that goes by the lines without their leading byte order marks. Putting marks at the start of
+  a line changes neither what's read from any line nor its number. A file that's joined on after a
+  line ending has the same lines as it has alone.
 
 **Its parts.**
 - A locator's text is accepted exactly when R3 allows it, and read as the pages that R3 gives. Each
@@ -50,8 +53,9 @@ standard output. See src/main.stet.
 - That sort forms compare as R6 and R7 say.
 - What the arguments mean and their defaults, opening the right file, the size limit, and each
   failure's message and exit code.
-- Shuffling or repeating valid lines never changes the output (P5). NOTES.md has the one known
-  exception, a U+FEFF that begins a line.
+- Shuffling or repeating valid lines never changes the output (P5).
+- Byte order marks at the start of lines never change the output or the failure (P7). The proofs show
+  that the same lines are read, but don't compare two runs' output.
 - No input makes the program panic, so any input gives an index or a listed failure (P6). That
   includes a chain of 100,000 `see` steps, and inputs near the size limit, in test/large.sh.
 

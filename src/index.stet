@@ -103,7 +103,7 @@ fn read_index(input: [u8]) -> Index {
   }
 
   var index = Index {}, first_conflict: Int? = none
-  var rest: [u8]? = input.strip_prefix(byte_order_mark) else input, line_number = 0
+  var rest: [u8]? = input, line_number = 0
   while rest is some(unread) {
     invariant 0 <= line_number <= texts.size and texts[line_number..] == texts_left(rest)
     invariant every text in texts[..line_number] { meaning.is_well_formed(text) }
@@ -135,11 +135,21 @@ fn read_index(input: [u8]) -> Index {
   index
 }
 
-// Returns the first line, and what follows its ending. A CR is part of that only before an LF.
+// Returns the first line without its leading byte order marks, and what follows its ending. A CR is
+// part of that only before an LF.
 fn cut_line(input: [u8]) -> ([u8], [u8]?) {
   claim texts_left(input) == [result.0] + texts_left(result.1)
+  claim if result.1 is some(after) { after.size < input.size }
 
-  (line, some(after)) = input.cut('\n') else return (input, none)
+  var unmarked = input
+  while unmarked.strip_prefix(byte_order_mark) is some(rest) {
+    invariant texts_left(unmarked) == texts_left(input) and unmarked.size <= input.size
+    decreases unmarked.size
+
+    unmarked = rest
+  }
+
+  (line, some(after)) = unmarked.cut('\n') else return (unmarked, none)
   (line.strip_suffix("\r") else line, after)
 }
 

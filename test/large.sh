@@ -60,3 +60,9 @@ written=$(long 'x\>y  ')
 heading=$(long 'x>y ')
 printf '%sB | 2\n%sa | see %sB\n' "$written" "$written" "$written" | "$PROGRAM" > out
 printf '%sa. See %sB\n%sB, 2\n' "$heading" "$heading" "$heading" | cmp - out
+
+# Over five million byte order marks at the start of one line, and then a million marked lines.
+awk 'BEGIN { print "a|1"; for (i = 0; i < 5592000; i++) printf "\357\273\277"; print "a|2" }' | "$PROGRAM" > out
+echo 'a, 1, 2' | cmp - out
+awk 'BEGIN { for (i = 999999; i > 0; i--) printf "\357\273\277\357\273\277a|%d\n", i }' | "$PROGRAM" > out
+awk 'BEGIN { printf "a"; for (i = 1; i <= 999999; i++) printf ", %d", i; print "" }' | cmp - out

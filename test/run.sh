@@ -40,6 +40,14 @@ cat largest | check 0 '' ''
 check 1 '' 'too large\n' over
 cat over | check 1 '' 'too large\n'
 
+# Byte order marks count toward the limit, on the first line or a later one.
+mark=$(printf '\357\273\277')
+{ printf '%s\n%s' "$mark" "$mark"; head -c 16777209 largest; } > marked
+check 0 '' '' marked
+printf '#' >> marked
+check 1 '' 'too large\n' marked
+cat marked | check 1 '' 'too large\n'
+
 if [ -w /dev/full ]; then
   code=0
   "$PROGRAM" book.idx > /dev/full 2> err || code=$?
