@@ -12,6 +12,17 @@ Build it with `stet build -o tmp/backindex`, and then:
     tea, 7
       green, 321–28, 329
 
+## Limits to know
+- Headings that only look alike are different entries, such as one with a no-break space and one with
+  a plain space, or the two encodings of `é`.
+- A `see` can't go to a top-level entry whose first word is a lower-case `also`, since
+  `a | see also ran` is a `see also` to `ran`. The words `see` and `also` end at a space, a tab or the
+  end of the line, so `a | see also>b` is a `see` to `also > b`.
+- A heading may hold `: ` and `; `, and prints as written, though those also join printed targets. So
+  `a: b | see a > b` prints `a: b. See a: b`, which looks like a circle.
+- Files can be joined with `cat`, byte order marks and all, if each one's last line has its ending.
+  Otherwise that line runs into the next file's first, and if it's a comment, hides it.
+
 ## What's proved
 The proofs hold for any input, on runs that don't panic or run out of memory. They take two functions
 at their word, and those are only tested: `parse_line`, which says what one line holds or that it's

@@ -41,6 +41,27 @@ test "an entry with see may have subentries, and chains print as written" {
   expect index_of("a | see b\nb | see a > c\na > c | 1") == "a. See b\n  c, 1\nb. See a: c\n"
 }
 
+test "headings that only look alike are different entries" {
+  expect index_of("a\u{a0}b | 1\na b | 2") == "a b, 2\na\u{a0}b, 1\n"
+  expect index_of("\u{e9} | 1\ne\u{301} | 2") == "e\u{301}, 2\n\u{e9}, 1\n"
+}
+
+test "a see can't go to a top-level entry whose first word is a lower-case also" {
+  expect index_of("a | see also\nalso | 1") fails Problem.malformed(1)
+  expect index_of("a | see also ran\nalso ran | 1") fails Problem.unknown_target(1)
+  expect index_of(
+    "a | see also>b\nalso > b | 1\n"
+      + "Zarathustra | see Also sprach Zarathustra\nAlso sprach Zarathustra | 4\n"
+  )
+    == "a. See also: b\nalso\n  b, 1\n"
+      + "Also sprach Zarathustra, 4\nZarathustra. See Also sprach Zarathustra\n"
+}
+
+test "a heading may hold the marks that join targets, and prints as written" {
+  expect index_of("a: b | see a > b\na > b | 1") == "a\n  b, 1\na: b. See a: b\n"
+  expect index_of("a | see x; y\nx; y | 1") == "a. See x; y\nx; y, 1\n"
+}
+
 test "see also is never a step" {
   expect index_of("a | see b\nb | see also a") == "a. See b\nb. See also a\n"
 }
