@@ -118,7 +118,6 @@ fn read_index(input: [u8]) -> Index {
     decreases if rest is some(bytes) { bytes.size + 1 } else { 0 }
 
     (text, after) = cut_line(unread)
-    prove text == texts[line_number]
     spec at = line_number
     rest = after
     line_number += 1

@@ -43,6 +43,7 @@ pub proof fn marking_changes_no_line(earlier: [u8], later: [u8]) {
   require earlier.size == 0 or earlier.last() == '\n'
   claim texts_of(earlier + "\u{feff}" + later) == texts_of(earlier + later)
 
+  // On both sides, what follows `earlier` is read as a file of its own.
   joining_changes_no_line(earlier, later)
   joining_changes_no_line(earlier, "\u{feff}" + later)
 }
