@@ -1,8 +1,9 @@
 # Notes
 
 ## Rules that must always hold
-1. A reader who expands a printed range gets the pages that the indexer meant.
-2. No page is lost from an entry, none is added, and none is listed twice.
+1. A reader who expands a printed range gets the pages or notes that the indexer meant.
+2. Every place that an entry's lines give is listed for it exactly once, and no other place is. A place
+   is a page's text, its figure, its table, its unnumbered note or one of its numbered notes.
 3. No reader is sent in a circle by `see`, and no entry is called circular unless it is.
 4. No reader is sent to an entry that isn't in the index.
 5. The order of the lines, and repeating them, never changes the index, whatever they begin with.
@@ -10,6 +11,9 @@
    come after part of the index.
 7. Putting byte order marks at the start of any lines never changes the index or the failure, so long
    as the input stays within the size limit.
+8. A page's text prints as main exactly when some line marks it main for that entry.
+9. An entry's printed locators, given back as its locators, mean the same places and print the same
+   again.
 
 ## Other rules that a user would notice
 - Any argument that starts with `-`, apart from `-` and the two options, is an unknown option. That
@@ -22,5 +26,3 @@
   circular, and not a conflict.
 - Keys are compared as written, after R1, so `a @ x` and `a @ X` conflict though they sort alike.
 - A FILE that's cut short while it's being read is `unreadable`.
-- If the reader of the output goes away before it's all written, the program ends quietly with 141,
-  and doesn't report `unwritable`.
