@@ -87,3 +87,28 @@ fn read_page(digits: Str) -> Int {
   if digits != "{page}" or not 1 <= page <= 999_999 { fail Malformed {} }
   page
 }
+
+const roman_amounts: List<(Int, Text)> = [
+  (1000, "m"),
+  (900, "cm"),
+  (500, "d"),
+  (400, "cd"),
+  (100, "c"),
+  (90, "xc"),
+  (50, "l"),
+  (40, "xl"),
+  (10, "x"),
+  (9, "ix"),
+  (5, "v"),
+  (4, "iv"),
+  (1, "i"),
+]
+
+// The standard form takes the largest amount that fits, again and again.
+pub fn roman_numeral(value: Int) -> Text {
+  for (amount, letters) in roman_amounts {
+    if amount <= value { return letters + roman_numeral(value - amount) }
+  }
+
+  ""
+}
