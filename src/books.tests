@@ -1,7 +1,7 @@
 // Generates books to try the program on: first what their lines say, and then how that's written.
 import random { Rng }
 import ./model { Outcome }
-import ./model_markup { Content, Level, Line, Span }
+import ./model_markup { Content, Level, Line, Locator, Span, roman_numeral }
 
 // Neighbors tie, or sort one way by word and another by letter, or could be taken for markup.
 const names: List<Text> = [
@@ -58,7 +58,7 @@ fn random_lines(edit rng: Rng, count: Int) -> List<Line> {
     } else if rng.chance(0.3) {
       :see_also(random_target(edit rng, headings, lines))
     } else {
-      :pages(List.filled_by(1 + rng.below(4), _ => random_span(edit rng, landmark)))
+      :pages(List.filled_by(1 + rng.below(4), _ => random_locator(edit rng, landmark)))
     }
 
     lines.push(Line { path, content })
@@ -83,7 +83,15 @@ fn random_target(edit rng: Rng, headings: [Text], earlier: [Line]) -> List<Text>
   random_path(edit rng, headings, earlier)
 }
 
+fn random_locator(edit rng: Rng, landmark: Int) -> Locator {
+  span = random_span(edit rng, landmark)
+  is_roman = rng.chance(0.25)
+  limit = if is_roman { 3999 } else { 999_999 }
+  Locator { is_roman, pages: Span { first: min(span.first, limit), last: min(span.last, limit) } }
+}
+
 fn random_span(edit rng: Rng, landmark: Int) -> Span {
+  if rng.chance(0.02) { return Span { first: 999_999, last: 999_999 } }
   first = rng.below(30) + if rng.chance(0.8) { landmark } else { pick(edit rng, landmarks) }
   length = pick(edit rng, [0, 0, 0, 1, 1, 2, 3, 5, 10, 100, 1000])
   Span { first, last: min(first + length, 999_999) }
@@ -93,8 +101,15 @@ fn random_span(edit rng: Rng, landmark: Int) -> Span {
 // books of its own.
 pub type Worst = conflict | unknown_target | circular | valid
 
-// Random lines are seldom a valid index. This keeps each one that makes them no worse than `worst`.
+// Under half the books that may be circular are, so one that falls short is drawn once more.
 pub fn random_book(edit rng: Rng, count: Int, worst: Worst) -> List<Line> {
+  book = book_within(edit rng, count, worst)
+  if kind_of(model.outcome(book, model.Options {})) == worst { return book }
+  book_within(edit rng, count, worst)
+}
+
+// Random lines are seldom a valid index. This keeps each one that makes them no worse than `worst`.
+fn book_within(edit rng: Rng, count: Int, worst: Worst) -> List<Line> {
   var kept = List<Line>()
   for line in random_lines(edit rng, count) {
     kept.push(line)
@@ -150,7 +165,8 @@ fn written_line(edit rng: Rng, line: Line) -> Text {
   })
 
   content = match line.content {
-    :pages(spans) => spans.map(span => padded(edit rng, written_span(edit rng, span))).join(",")
+    :pages(locators) =>
+      locators.map(each => padded(edit rng, written_locator(edit rng, each))).join(",")
     :see(target) => "see{gap(edit rng)}{written_target(edit rng, target)}"
     :see_also(target) => "see{gap(edit rng)}also{gap(edit rng)}{written_target(edit rng, target)}"
   }
@@ -176,6 +192,19 @@ fn written_name(edit rng: Rng, name: Str) -> Text {
   padded(edit rng, text)
 }
 
+fn written_locator(edit rng: Rng, locator: Locator) -> Text {
+  if locator.is_roman {
+    written_roman_span(edit rng, locator.pages)
+  } else {
+    written_span(edit rng, locator.pages)
+  }
+}
+
+fn written_roman_span(edit rng: Rng, span: Span) -> Text {
+  (start, end) = (roman_numeral(span.first), roman_numeral(span.last))
+  if start == end { start } else { start + dash(edit rng) + end }
+}
+
 // The end loses any number of the digits that it shares with the start, unless a zero would lead.
 fn written_span(edit rng: Rng, span: Span) -> Text {
   (start, end) = ("{span.first}", "{span.last}")
@@ -183,8 +212,10 @@ fn written_span(edit rng: Rng, span: Span) -> Text {
 
   var dropped = if start.size == end.size { rng.below(end.size) } else { 0 }
   while start[..dropped] != end[..dropped] or end[dropped] == '0' { dropped -= 1 }
-  "{start}{pick(edit rng, ["-", "–"])}{end[dropped..]}"
+  "{start}{dash(edit rng)}{end[dropped..]}"
 }
+
+fn dash(edit rng: Rng) -> Text { pick(edit rng, ["-", "–"]) }
 
 fn gap(edit rng: Rng) -> Text { pick(edit rng, [" ", " ", "\t", " \t "]) }
 
@@ -209,4 +240,6 @@ test "the books reach each kind of outcome, and each part of a printed line" {
   for part in ["\n" + "  ".repeat(5), "–", ". See also ", ". See a", ": ", "; ", `\|`, "999999"] {
     expect printed.contains(part)
   }
+
+  for part in ["i–", "mmmcmxcix"] { expect printed.contains(part) }
 }

@@ -7,7 +7,8 @@ import ./markup { Line, ReferenceKind }
 import ./meaning
 import ./merging
 import ./outline { EntryId, Outline }
-import ./pages { Locator, RangeStyle }
+import ./pages { RangeStyle }
+import ./locators { Locator }
 
 const byte_order_mark: Str = "\u{feff}"
 

@@ -105,6 +105,14 @@ test "a conflict or a circle between joined chapters is reported" with scenarios
   })
 }
 
+test "front matter has roman pages, which print first" with scenarios {
+  with_tool(() => {
+    expect run_command("", "tea | 5, xii-xiv, ix, v, xiv–xix, xx, c, l, mmmcmxcix, 1\n")
+      == prints("tea, v, ix, xii–xix, xx, l, c, mmmcmxcix, 1, 5\n")
+    expect run_command("", "tea | xii-xiv\ntea | xii-14\n") == refuses(1, "malformed: line 2")
+  })
+}
+
 test "arguments come in any order, and a dash is standard input" with scenarios {
   arguments = each("- --ranges full --order letter", "--order letter - --ranges full")
   with_tool(() => {

@@ -1,5 +1,5 @@
 // Reads one line of the input (the three forms, and R1).
-import ./pages { Locator }
+import ./locators { Locator }
 
 const max_levels = 6
 const blanks = ascii_set(" \t")
@@ -44,7 +44,7 @@ fn parse_content(text: Str) -> Content {
 }
 
 fn parse_locators(text: Str) -> List<Locator> {
-  text.split(',').map(part => pages.parse_locator(part.trim_chars(blanks)) else fail Malformed {})
+  text.split(',').map(part => locators.parse(part.trim_chars(blanks)) else fail Malformed {})
 }
 
 fn parse_target(text: Str) -> List<Text> { split_path(text).map(heading => parse_name(heading)) }

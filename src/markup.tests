@@ -1,8 +1,13 @@
 import ./model_markup { Reading, Span }
+import ./pages { Page }
 
 fn path_of(line: Str) -> List<Level> { (parse_line(line) else panic("it was ignored")).path }
 
 fn content_of(line: Str) -> Content { (parse_line(line) else panic("it was ignored")).content }
+
+fn plain(first: Page, last: Page) -> Locator {
+  Locator { series: locators.Series {}, span: pages.Span { first, last } }
+}
 
 test "blank lines and comments are ignored, whatever marks they have" {
   expect parse_line(each("", " \t ", "#", " \t# a | 1", `# \x | > @`)) is none
@@ -24,11 +29,8 @@ test "a backslash makes a mark literal" {
 }
 
 test "locators are separated by commas" {
-  expect content_of("a |\t9 ,321-8,\t2–3 ") == :locators([
-    Locator { first: 9, last: 9 },
-    Locator { first: 321, last: 328 },
-    Locator { first: 2, last: 3 },
-  ])
+  expect content_of("a |\t9 ,321-8,\t2–3 ")
+    == :locators([plain(9, 9), plain(321, 328), plain(2, 3)])
 }
 
 test content_of {
@@ -98,12 +100,18 @@ fn reading_of(bytes: [u8]) -> Reading {
   :line(model_markup.Line {
     path: line.path.map(level => model_markup.Level { heading: level.heading, key: level.key }),
     content: match line.content {
-      :locators(locators) =>
-        :pages(locators.map(each => Span { first: each.first, last: each.last }))
+      :locators(listed) => :pages(listed.map(locator => in_model_terms(locator)))
       :reference(:see, target) => :see(target)
       :reference(:see_also, target) => :see_also(target)
     },
   })
+}
+
+fn in_model_terms(locator: Locator) -> model_markup.Locator {
+  model_markup.Locator {
+    is_roman: locator.series.numbering == :roman,
+    pages: Span { first: locator.span.first, last: locator.span.last },
+  }
 }
 
 // Tries each way to put up to `count` of the pieces between `before` and `after`.
@@ -121,6 +129,10 @@ test "every short path or target is read as the model reads it" {
 
 test "every short list of locators is read as the model reads it" {
   check_all_fillings("a|", "", ["0", "1", "28", "99999", "-", "–", ",", " ", "+"], 5)
+}
+
+test "every short roman page or range is read as the model reads it" {
+  check_all_fillings("a|", "", ["i", "v", "x", "l", "c", "d", "m", "X", "-", "1"], 5)
 }
 
 test "every short reference is read as the model reads it" {

@@ -5,8 +5,9 @@
 import ./collation { Order }
 import ./cycles { Walk }
 import ./markup { Line, ReferenceKind }
-import ./merging { spans }
-import ./pages { Locator, RangeStyle }
+import ./merging
+import ./pages { RangeStyle }
+import ./locators { Locator, prints_before }
 
 // ## Lines
 
@@ -286,11 +287,9 @@ pub spec fn shows_the_given_pages(
 
 // R4: no page is lost, added or listed twice, and locators that merely adjoin stay apart.
 pub spec fn is_merge_of(shown: [Locator], given: [Locator]) -> Bool {
-  (every later in 0..shown.size {
-    every earlier in 0..later { shown[earlier].last < shown[later].first }
-  })
-    and (every page: Int { spans(shown, page, page) == spans(given, page, page) })
-    and every page: Int { spans(shown, page, page + 1) == spans(given, page, page + 1) }
+  merging.ascend(shown) and merging.span_alike(shown, given) and every later in 0..shown.size {
+    every earlier in 0..later { prints_before(shown[earlier], shown[later]) }
+  }
 }
 
 // The index's first lines, as many as there are lists of locators.

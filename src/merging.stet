@@ -1,47 +1,47 @@
 // Merges an entry's locators (R4).
-import ./pages { Locator }
+import ./locators { Locator, Series }
 
-// Whether a single one of the locators has all the pages from `low` to `high`.
-pub spec fn spans(locators: [Locator], low: Int, high: Int) -> Bool {
-  any locator in locators { locator.first <= low and high <= locator.last }
+// Whether a single one of the locators has all the series' numbers from `low` to `high`.
+pub spec fn spans(locators: [Locator], series: Series, low: Int, high: Int) -> Bool {
+  any locator in locators {
+    locator.series == series and locator.span.first <= low and high <= locator.span.last
+  }
+}
+
+// Each locator ends before the next starts, so a series' locators are together and share nothing.
+pub spec fn ascend(locators: [Locator]) -> Bool {
+  every later in 0..locators.size {
+    every earlier in 0..later { locators[earlier].end() < locators[later].start() }
+  }
+}
+
+// The lists cover the same numbers, and join the same neighbors in one locator.
+pub spec fn span_alike(a: [Locator], b: [Locator]) -> Bool {
+  every series: Series {
+    every at: Int {
+      spans(a, series, at, at) == spans(b, series, at, at)
+        and spans(a, series, at, at + 1) == spans(b, series, at, at + 1)
+    }
+  }
 }
 
 pub fn merge(take locators: List<Locator>) -> List<Locator> {
   // **P3.** The locators ascend and share no page, and they cover the same pages as before.
-  claim every later in 0..result.size {
-    every earlier in 0..later { result[earlier].last < result[later].first }
-  }
-
-  claim every page: Int { spans(result, page, page) == spans(old locators, page, page) }
-
   // **R4.** Locators that merely adjoin stay apart, and no range is split.
-  claim every page: Int {
-    spans(result, page, page + 1) == spans(old locators, page, page + 1)
-  }
+  claim ascend(result), span_alike(result, old locators)
 
-  locators.sort_by_int(locator => locator.first)
+  locators.sort_by_int(locator => locator.start())
   var merged = List<Locator>()
   for at, locator in locators {
     // What's merged so far ascends, and what's left starts no earlier, so only the last can
     // overlap.
-    invariant every later in 0..merged.size {
-      every earlier in 0..later { merged[earlier].last < merged[later].first }
-    }
-
+    invariant ascend(merged), span_alike(merged, locators[..at])
     invariant every done in merged {
-      every next in locators[at..] { done.first <= next.first }
+      every next in locators[at..] { done.start() <= next.start() }
     }
 
-    invariant every page: Int {
-      spans(merged, page, page) == spans(locators[..at], page, page)
-    }
-
-    invariant every page: Int {
-      spans(merged, page, page + 1) == spans(locators[..at], page, page + 1)
-    }
-
-    if edit merged.last() is some(previous) and locator.first <= previous.last {
-      previous.last = max(previous.last, locator.last)
+    if edit merged.last() is some(previous) and locator.start() <= previous.end() {
+      previous.span.last = max(previous.span.last, locator.span.last)
     } else {
       merged.push(locator)
     }

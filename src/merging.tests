@@ -1,6 +1,6 @@
 fn merged(text: Str) -> Text {
-  locators = text.words().map(word => pages.parse_locator(word) else panic("a bad test"))
-  merge(locators).map(locator => locator.printed(:full)).join(" ")
+  given = text.words().map(word => locators.parse(word) else panic("a bad test"))
+  merge(given).map(locator => locator.printed(:full)).join(" ")
 }
 
 test merged {
@@ -11,4 +11,6 @@ test merged {
   "1-2 3-4"               => "1–2 3–4"
   "1-2 5-6 3-4 2-5"       => "1–6"
   "1-999999 2-3 999999"   => "1–999999"
+  "5 v 4-6 iv-vi vi-x xi" => "iv–x xi 4–6"
+  "1 mmmcmxcix i 3999"    => "i mmmcmxcix 1 3999"
 }

@@ -1,5 +1,5 @@
 // A slow, plain index that's written from the spec's words. It calls none of the program's code.
-import ./model_markup { Line, Span }
+import ./model_markup { Line, Locator, Span, roman_numeral }
 
 pub type Order = word | letter
 pub type Style = chicago | minimal | full
@@ -131,20 +131,34 @@ fn is_circular(lines: [Line], entry: Entry) -> Bool {
 }
 
 // R4: any two that share a page become one, until no two do.
-fn merged(spans: [Span]) -> List<Span> {
-  for j, b in spans {
-    for i, a in spans[..j] {
-      if a.first <= b.last and b.first <= a.last {
-        var fewer = copy spans
+fn merged(locators: [Locator]) -> List<Locator> {
+  for j, b in locators {
+    for i, a in locators[..j] {
+      if joined(a, b) is some(both) {
+        var fewer = copy locators
         fewer.remove(j)
-        fewer[i] = Span { first: min(a.first, b.first), last: max(a.last, b.last) }
+        fewer[i] = both
         return merged(fewer)
       }
     }
   }
 
-  spans.sorted_by(span => span.first)
+  copy locators
 }
+
+fn joined(a: Locator, b: Locator) -> Locator? {
+  if a.is_roman != b.is_roman { return none }
+  Locator { ..a, pages: try union(a.pages, b.pages) }
+}
+
+// This is none if they share no number.
+fn union(a: Span, b: Span) -> Span? {
+  if a.last < b.first or b.last < a.first { return none }
+  Span { first: min(a.first, b.first), last: max(a.last, b.last) }
+}
+
+// These compare as R13 orders the locators.
+fn print_order(locator: Locator) -> (Bool, Int) { (not locator.is_roman, locator.pages.first) }
 
 // R5, by arithmetic. `modulus` is the power of ten that has a zero for each digit that's kept.
 fn printed_end(start: Int, end: Int, style: Style) -> Int {
@@ -156,17 +170,27 @@ fn printed_end(start: Int, end: Int, style: Style) -> Int {
   end % modulus
 }
 
+fn printed_span(span: Span, is_roman: Bool, style: Style) -> Text {
+  start = if is_roman { roman_numeral(span.first) } else { "{span.first}" }
+  if span.last == span.first { return start }
+  if is_roman { return "{start}–{roman_numeral(span.last)}" }
+  "{start}–{printed_end(span.first, span.last, style)}"
+}
+
+fn printed_locator(locator: Locator, style: Style) -> Text {
+  printed_span(locator.pages, locator.is_roman, style)
+}
+
 // `entries` is every entry, in index order.
 fn entry_line(entry: Entry, lines: [Line], entries: [Entry], style: Style) -> Text {
   own = lines.filter(line => entry_of(line) == entry)
-  var text = "  ".repeat(entry.size - 1) + entry[entry.size - 1], spans = List<Span>()
+  var text = "  ".repeat(entry.size - 1) + entry[entry.size - 1], locators = List<Locator>()
   for line in own {
-    if line.content is :pages(listed) { spans.extend(listed) }
+    if line.content is :pages(listed) { locators.extend(listed) }
   }
 
-  for span in merged(spans) {
-    text.add(", {span.first}")
-    if span.last > span.first { text.add("–{printed_end(span.first, span.last, style)}") }
+  for locator in merged(locators).sorted_by(each => print_order(each)) {
+    text.add(", {printed_locator(locator, style)}")
   }
 
   targets = entries.filter(target => own.any(line => target_of(line) == target))

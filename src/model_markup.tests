@@ -3,7 +3,8 @@
 
 pub data Level { heading: Text, key: Text? }
 pub data Span { first: Int, last: Int }
-pub type Content = pages(List<Span>) | see(List<Text>) | see_also(List<Text>)
+pub data Locator { is_roman: Bool, pages: Span }
+pub type Content = pages(List<Locator>) | see(List<Text>) | see_also(List<Text>)
 pub data Line { path: List<Level>, content: Content }
 pub type Reading = ignored | malformed | line(Line)
 
@@ -62,11 +63,25 @@ fn read_content(text: Str) -> Content {
   match words {
     ["see", "also", ..] => :see_also(read_target(words[2..].join(" ")))
     ["see", ..] => :see(read_target(words[1..].join(" ")))
-    else => :pages(text.split(',').map(locator => read_span(locator.trim())))
+    else => :pages(text.split(',').map(locator => read_locator(locator.trim())))
   }
 }
 
 fn read_target(text: Str) -> List<Text> { levels(text).map(heading => read_name(heading)) }
+
+fn read_locator(text: Str) -> Locator {
+  is_roman = text.bytes.any(byte => "ivxlcdm".has(byte))
+  Locator { is_roman, pages: if is_roman { read_roman_span(text) } else { read_span(text) } }
+}
+
+fn read_roman_span(text: Str) -> Span {
+  ends = text.replace("–", "-").split('-').map(end => roman_values.get(end) else fail Malformed {})
+  match ends {
+    [page] => Span { first: page, last: page }
+    [first, last] if first < last => Span { first, last }
+    else => fail Malformed {}
+  }
+}
 
 fn read_span(text: Str) -> Span {
   match text.replace("–", "-").split('-').map(part => copy part) {
@@ -87,6 +102,9 @@ fn read_page(digits: Str) -> Int {
   if digits != "{page}" or not 1 <= page <= 999_999 { fail Malformed {} }
   page
 }
+
+const roman_values: Map<Text, Int> =
+  Map.of_pairs(List.filled_by(3999, at => (roman_numeral(at + 1), at + 1)))
 
 const roman_amounts: List<(Int, Text)> = [
   (1000, "m"),

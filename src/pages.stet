@@ -1,21 +1,70 @@
-// Page numbers, and how a locator is read and printed (R3 and R5).
+// How a number or a range is read and printed (R3, R5 and R11).
+import ./roman
 
-pub type Page = Int where 1 <= it <= 999_999
+pub const max_page = 999_999
 
-// A single page has `first == last`.
-pub data Locator { first: Page, last: Page } where first <= last
+// A note's number has the same rules and limits.
+pub type Page = Int where 1 <= it <= max_page
+
+// A single number has `first == last`.
+pub data Span { first: Page, last: Page } where first <= last
+
+// In the order that they print.
+pub type Numbering = roman | arabic
 
 pub type RangeStyle = chicago | minimal | full
 
-// Reads a page or a range, with no spaces around it.
-pub fn parse_locator(text: Str) -> Locator? {
-  // **R3.** It reads each way to write a locator as that locator, and refuses everything else.
-  claim every locator: Locator { (result == locator) == is_written_as(locator, text) }
+pub fn Numbering.has(self, page: Page) -> Bool { self == :arabic or page <= roman.max_value }
 
-  (start_digits, end_digits) = if text.has('-') { text.cut('-') } else { text.cut_text("–") }
+// Reads a page or a range in either numbering, with no spaces around it.
+pub fn parse_pages(text: Str) -> (Numbering, Span)? {
+  claim every numbering: Numbering {
+    every span: Span {
+      (result == (numbering, span)) == are_written_as(numbering, span, text)
+    }
+  }
+
+  if parse_span(text) is some(span) { return (:arabic, span) }
+  (:roman, try parse_roman_span(text))
+}
+
+pub spec fn are_written_as(numbering: Numbering, span: Span, text: [u8]) -> Bool {
+  match numbering {
+    :roman => is_written_in_roman_as(span, text)
+    :arabic => is_written_as(span, text)
+  }
+}
+
+fn cut_at_dash(text: Str) -> (Str, Str?) {
+  if text.has('-') { text.cut('-') } else { text.cut_text("–") }
+}
+
+fn parse_roman_span(text: Str) -> Span? {
+  claim every span: Span { (result == span) == is_written_in_roman_as(span, text) }
+
+  (start, end) = cut_at_dash(text)
+  first = try roman.parse(start)
+  last = try roman.parse(end else return Span { first, last: first })
+  if last > first { Span { first, last } } else { none }
+}
+
+// R11: the text is the page's numeral, or both of the range's, with a dash between them.
+pub spec fn is_written_in_roman_as(span: Span, text: [u8]) -> Bool {
+  if span.last > 3999 { return false }
+  (start, end) = (roman.spelling(span.first), roman.spelling(span.last))
+  if span.first == span.last { return text == start }
+  text == start + "-" + end or text == start + "–" + end
+}
+
+// Reads an arabic number or range, with no spaces around it.
+pub fn parse_span(text: Str) -> Span? {
+  // **R3.** It reads each way to write a span as that span, and refuses everything else.
+  claim every span: Span { (result == span) == is_written_as(span, text) }
+
+  (start_digits, end_digits) = cut_at_dash(text)
   first = try parse_page(start_digits)
   last = if end_digits is some(digits) { try expand(first, digits) } else { first }
-  Locator { first, last }
+  Span { first, last }
 }
 
 // R3: a number is ASCII digits with no leading zero.
@@ -35,11 +84,11 @@ spec fn expands_to(start: Page, digits: [u8], end: Page) -> Bool {
 }
 
 // R3: the text is the page, or the range's start, a dash and digits that expand to its end.
-spec fn is_written_as(locator: Locator, text: [u8]) -> Bool {
-  after_start = text.strip_prefix(decimal(locator.first)) else return false
-  if locator.first == locator.last { return after_start.size == 0 }
+pub spec fn is_written_as(span: Span, text: [u8]) -> Bool {
+  after_start = text.strip_prefix(decimal(span.first)) else return false
+  if span.first == span.last { return after_start.size == 0 }
   digits = (after_start.strip_prefix("-") else after_start.strip_prefix("–")) else return false
-  expands_to(locator.first, digits, locator.last)
+  expands_to(span.first, digits, span.last)
 }
 
 // A page has only one spelling, so an expansion gives exactly the end's digits.
@@ -146,16 +195,34 @@ pub fn abbreviate(style: RangeStyle, start: Page, end: Page) -> Text {
 }
 
 // A page by itself, or a range's start, an en dash and the digits that R5 keeps of its end.
-pub spec fn Locator.spelling(self, style: RangeStyle) -> [u8] {
+pub spec fn Span.spelling(self, style: RangeStyle) -> [u8] {
   if @first == @last { return decimal(@first) }
   decimal(@first) + "–" + printed_end(style, @first, @last)
 }
 
-pub fn Locator.printed(self, style: RangeStyle) -> Text {
+pub fn Span.printed(self, style: RangeStyle) -> Text {
   claim result == @spelling(style)
 
   // **Rule 1.** A reader who expands a printed range gets the pages that the indexer meant.
   claim is_written_as(self, result)
 
   if @first == @last { "{@first}" } else { "{@first}–{abbreviate(style, @first, @last)}" }
+}
+
+// R11: a roman range prints whole, in every style.
+pub spec fn Numbering.spelling(self, span: Span, style: RangeStyle) -> [u8] {
+  if self == :arabic { return span.spelling(style) }
+  if span.first == span.last { return roman.spelling(span.first) }
+  roman.spelling(span.first) + "–" + roman.spelling(span.last)
+}
+
+pub fn Numbering.printed(self, span: Span, style: RangeStyle) -> Text {
+  require @has(span.last)
+  claim result == @spelling(span, style), are_written_as(self, span, result)
+
+  match self {
+    :arabic => span.printed(style)
+    :roman if span.first == span.last => roman.numeral(span.first)
+    :roman => "{roman.numeral(span.first)}–{roman.numeral(span.last)}"
+  }
 }

@@ -1,6 +1,6 @@
 fn ends(text: Str) -> (Int, Int)? {
-  locator = try parse_locator(text)
-  (locator.first, locator.last)
+  span = try parse_span(text)
+  (span.first, span.last)
 }
 
 test ends {
@@ -14,15 +14,13 @@ test ends {
   "1-999999" => (1, 999_999)
 }
 
-test "a page is digits with no leading zero, from 1 to 999999" {
-  expect parse_locator(each("", "0", "07", "+7", "1000000", "99999999999999999999", "iv", "٣"))
-    is none
+test "an arabic page is digits with no leading zero, from 1 to 999999" {
+  expect parse_span(each("", "0", "07", "+7", "1000000", "99999999999999999999", "iv", "٣")) is none
 }
 
 test "a range has one dash, no spaces and an end above its start" {
-  expect parse_locator(each("98-2", "5-5", "321-1", "321-21", "107-08", "10-0", "9-1000000"))
-    is none
-  expect parse_locator(each("-5", "5-", "5–", "1-2-3", "1–2-3", "1-2–3", "1 -2", "1- 2", "1—2"))
+  expect parse_span(each("98-2", "5-5", "321-1", "321-21", "107-08", "10-0", "9-1000000")) is none
+  expect parse_span(each("-5", "5-", "5–", "1-2-3", "1–2-3", "1-2–3", "1 -2", "1- 2", "1—2"))
     is none
 }
 
@@ -49,6 +47,6 @@ test abbreviate {
   :full, 321, 328        => "328"
 }
 
-test "a printed locator reads back" (locator: Locator, style: RangeStyle) {
-  expect parse_locator(locator.printed(style)) == locator
+test "a printed span reads back" (span: Span, style: RangeStyle) {
+  expect parse_span(span.printed(style)) == span
 }

@@ -9,13 +9,30 @@ const hundreds: List<Text> = ["", "c", "cc", "ccc", "cd", "d", "dc", "dcc", "dcc
 const tens: List<Text> = ["", "x", "xx", "xxx", "xl", "l", "lx", "lxx", "lxxx", "xc"]
 const units: List<Text> = ["", "i", "ii", "iii", "iv", "v", "vi", "vii", "viii", "ix"]
 
+// R11: each decimal digit is spelled by itself, and a number that's out of range has no spelling.
+pub spec fn spelling(value: Int) -> [u8] {
+  if not 1 <= value <= 3999 { return [] }
+  digit_spelling(value / 1000, 'm', 'm', 'm')
+    + digit_spelling(value / 100 % 10, 'c', 'd', 'm')
+    + digit_spelling(value / 10 % 10, 'x', 'l', 'c')
+    + digit_spelling(value % 10, 'i', 'v', 'x')
+}
+
+spec fn digit_spelling(digit: Int, one: u8, five: u8, ten: u8) -> [u8] {
+  if digit == 9 { return [one, ten] }
+  if digit == 4 { return [one, five] }
+  if digit >= 5 { [five] + repeated_byte(one, digit - 5) } else { repeated_byte(one, digit) }
+}
+
 pub fn numeral(value: Value) -> Text {
+  claim result == spelling(value)
+
   thousands[value / 1000] + hundreds[value / 100 % 10] + tens[value / 10 % 10] + units[value % 10]
 }
 
 pub fn parse(text: [u8]) -> Value? {
   // **R11.** It reads each value's numeral as that value, and refuses everything else.
-  claim every value: Value { (result == value) == (text == numeral(value)) } by {
+  claim every value: Value { (result == value) == (text == spelling(value)) } by {
     numeral_adds_up(value)
   }
 
