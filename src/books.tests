@@ -1,7 +1,7 @@
 // Generates books to try the program on: first what their lines say, and then how that's written.
 import random { Rng }
 import ./model { Outcome }
-import ./model_markup { Content, Level, Line, Locator, Span, roman_numeral }
+import ./model_markup { Content, Form, Level, Line, Locator, Span, roman_numeral }
 
 // Neighbors tie, or sort one way by word and another by letter, or could be taken for markup.
 const names: List<Text> = [
@@ -84,10 +84,28 @@ fn random_target(edit rng: Rng, headings: [Text], earlier: [Line]) -> List<Text>
 }
 
 fn random_locator(edit rng: Rng, landmark: Int) -> Locator {
-  span = random_span(edit rng, landmark)
+  form: Form = match rng.below(10) {
+    0 => :figure
+    1 => :table
+    2 => :note
+    3 | 4 => :notes(random_span(edit rng, landmark))
+    else => :plain
+  }
+
+  // Notes keep to a few pages, so that they often share one.
+  var span = random_span(edit rng, landmark)
+  if form is :note | :notes(_) {
+    page = landmark + rng.below(3)
+    span = Span { first: page, last: page }
+  }
+
   is_roman = rng.chance(0.25)
   limit = if is_roman { 3999 } else { 999_999 }
-  Locator { is_roman, pages: Span { first: min(span.first, limit), last: min(span.last, limit) } }
+  Locator {
+    is_roman,
+    pages: Span { first: min(span.first, limit), last: min(span.last, limit) },
+    form,
+  }
 }
 
 fn random_span(edit rng: Rng, landmark: Int) -> Span {
@@ -193,10 +211,19 @@ fn written_name(edit rng: Rng, name: Str) -> Text {
 }
 
 fn written_locator(edit rng: Rng, locator: Locator) -> Text {
-  if locator.is_roman {
+  pages = if locator.is_roman {
     written_roman_span(edit rng, locator.pages)
   } else {
     written_span(edit rng, locator.pages)
+  }
+
+  match locator.form {
+    :plain => pages
+    :figure => "{pages}f"
+    :table => "{pages}t"
+    :note => "{pages}n"
+    :notes(numbers) if numbers.first == numbers.last => "{pages}n{numbers.first}"
+    :notes(numbers) => "{pages}nn{written_span(edit rng, numbers)}"
   }
 }
 
@@ -241,5 +268,5 @@ test "the books reach each kind of outcome, and each part of a printed line" {
     expect printed.contains(part)
   }
 
-  for part in ["i–", "mmmcmxcix"] { expect printed.contains(part) }
+  for part in ["i–", "mmmcmxcix", "f, ", "t, ", "n, ", "nn"] { expect printed.contains(part) }
 }

@@ -325,8 +325,8 @@ fn Index.printed(self, entries: [EntryId], options: Options) -> Text {
     @print_heading(edit output, entry)
     details = @details.get(entry) else Details {}
     prove @outline.has(entry) and details.stand_for(@lines, paths[line])
-    locators = merging.merge(details.locators)
-    prove meaning.is_merge_of(locators, meaning.locators_for(@lines, paths[line]))
+    locators = merging.arrange(details.locators)
+    prove merging.is_arrangement_of(locators, meaning.locators_for(@lines, paths[line]))
     spec start = meaning.line_start(paths[line], locators, options.ranges)
     print_locators(edit output, locators, options.ranges)
     prove output == before + start

@@ -1,26 +1,86 @@
 // The forms of a locator, how each is read and printed, and the order in which they print.
-import ./pages { Numbering, Page, RangeStyle, Span }
+import ./pages { Numbering, Page, RangeStyle, Span, are_written_as }
 
-// A run of numbered places, such as the front matter's pages. A locator stays within one.
-pub data Series { numbering: Numbering = :arabic }
+// `note` is a page's unnumbered note.
+pub type Kind = plain | figure | table | note | numbered_notes(page: Page)
 
-pub data Locator { series: Series, span: Span } where series.numbering.has(span.last)
+// A run of numbered places, such as the front matter's figures or the notes on page 45.
+pub data Series { numbering: Numbering = :arabic, kind: Kind = :plain }
+
+// The span is of note numbers for `numbered_notes`, and otherwise of pages.
+pub data Locator { series: Series, span: Span } where fits(series, span)
+
+fn fits(series: Series, span: Span) -> Bool {
+  match series.kind {
+    :plain | :figure | :table => series.numbering.has(span.last)
+    :note => series.numbering.has(span.last) and span.first == span.last
+    :numbered_notes(page) => series.numbering.has(page)
+  }
+}
+
+// ## Reading
 
 // Reads a locator with no spaces around it.
 pub fn parse(text: Str) -> Locator? {
   // **Forms.** It reads each way to write a locator as that locator, and refuses everything else.
   claim every locator: Locator { (result == locator) == is_written_as(locator, text) }
 
-  (numbering, span) = try pages.parse_pages(text)
-  Locator { series: Series { numbering }, span }
+  if text.strip_suffix("f") is some(rest) { return parse_as(:figure, rest) }
+  if text.strip_suffix("t") is some(rest) { return parse_as(:table, rest) }
+  (page, some(notes)) = text.cut('n') else return parse_as(:plain, text)
+  parse_notes(page, notes)
 }
 
-pub spec fn is_written_as(locator: Locator, text: [u8]) -> Bool {
-  pages.are_written_as(locator.series.numbering, locator.span, text)
+fn parse_as(kind: Kind, text: Str) -> Locator? {
+  (numbering, span) = try pages.parse_pages(text)
+  Locator { series: Series { numbering, kind }, span }
 }
+
+// Takes what comes before and after the first `n`.
+fn parse_notes(before: Str, after: Str) -> Locator? {
+  (numbering, page) = try pages.parse_pages(before)
+  if page.first != page.last { return none }
+  if after.is_empty() {
+    return Locator { series: Series { numbering, kind: :note }, span: page }
+  }
+
+  range = after.strip_prefix("n")
+  span = try pages.parse_span(range else after)
+  if (range is not none) != (span.first < span.last) { return none }
+  Locator { series: Series { numbering, kind: :numbered_notes(page.first) }, span }
+}
+
+// The spec's table of forms.
+pub spec fn is_written_as(locator: Locator, text: [u8]) -> Bool {
+  (numbering, span) = (locator.series.numbering, locator.span)
+  match locator.series.kind {
+    :plain => are_written_as(numbering, span, text)
+    :figure => text.strip_suffix("f") is some(rest) and are_written_as(numbering, span, rest)
+    :table => text.strip_suffix("t") is some(rest) and are_written_as(numbering, span, rest)
+    :note => text.strip_suffix("n") is some(rest) and are_written_as(numbering, span, rest)
+    :numbered_notes(page) => {
+      rest = text.strip_prefix(before_notes(numbering, page, span)) else return false
+      pages.is_written_as(span, rest)
+    }
+  }
+}
+
+spec fn before_notes(numbering: Numbering, page: Page, notes: Span) -> [u8] {
+  numbering.spelling(Span { first: page, last: page }, :full)
+    + if notes.first == notes.last { "n" } else { "nn" }
+}
+
+// ## Printing
 
 pub spec fn Locator.spelling(self, style: RangeStyle) -> [u8] {
-  @series.numbering.spelling(@span, style)
+  numbering = @series.numbering
+  match @series.kind {
+    :plain => numbering.spelling(@span, style)
+    :figure => numbering.spelling(@span, style) + "f"
+    :table => numbering.spelling(@span, style) + "t"
+    :note => numbering.spelling(@span, style) + "n"
+    :numbered_notes(page) => before_notes(numbering, page, @span) + @span.spelling(style)
+  }
 }
 
 pub fn Locator.printed(self, style: RangeStyle) -> Text {
@@ -29,18 +89,64 @@ pub fn Locator.printed(self, style: RangeStyle) -> Text {
   // **Rules 1 and 9.** A printed locator reads back as the one that the indexer meant.
   claim is_written_as(self, result)
 
-  @series.numbering.printed(@span, style)
+  numbering = @series.numbering
+  match @series.kind {
+    :plain => numbering.printed(@span, style)
+    :figure => numbering.printed(@span, style) + "f"
+    :table => numbering.printed(@span, style) + "t"
+    :note => numbering.printed(@span, style) + "n"
+    :numbered_notes(page) => {
+      mark = if @span.first == @span.last { "n" } else { "nn" }
+      numbering.printed(Span { first: page, last: page }, style) + mark + @span.printed(style)
+    }
+  }
 }
+
+// ## Order
 
 // R13, in the spec's own words.
 pub spec fn prints_before(a: Locator, b: Locator) -> Bool {
   if a.series.numbering != b.series.numbering { return a.series.numbering == :roman }
-  a.span.first < b.span.first
+  if first_page(a) != first_page(b) { return first_page(a) < first_page(b) }
+  match (a.series.kind, b.series.kind) {
+    (:plain, :figure | :table | :note | :numbered_notes(_)) => true
+    (:figure, :table | :note | :numbered_notes(_)) => true
+    (:table, :note | :numbered_notes(_)) => true
+    (:note, :numbered_notes(_)) => true
+    (:numbered_notes(_), :numbered_notes(_)) => a.span.first < b.span.first
+    else => false
+  }
 }
 
-// Where a number is, with all the series laid end to end.
+spec fn first_page(locator: Locator) -> Int {
+  if locator.series.kind is :numbered_notes(page) { page } else { locator.span.first }
+}
+
+// The two keys below are numbers in this base, with a digit for each thing that they go by.
+const base = pages.max_page + 1
+
+table rank(kind: Kind) -> Int {
+  :plain             => 0
+  :figure            => 1
+  :table             => 2
+  :note              => 3
+  :numbered_notes(_) => 4
+}
+
+pub fn Locator.print_key(self) -> Int {
+  (page, note) = if @series.kind is :numbered_notes(page) {
+    (page, @span.first)
+  } else {
+    (@span.first, 0)
+  }
+
+  ((Int(@series.numbering) * base + page) * base + rank(@series.kind)) * base + note
+}
+
+// Where one of the series' numbers is, with all the series laid end to end.
 pub fn Series.position(self, number: Page) -> Int {
-  Int(@numbering) * (pages.max_page + 1) + number
+  page = if @kind is :numbered_notes(page) { page } else { 0 }
+  ((Int(@numbering) * base + rank(@kind)) * base + page) * base + number
 }
 
 pub fn Locator.start(self) -> Int { @series.position(@span.first) }

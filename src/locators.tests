@@ -11,6 +11,33 @@ test "a roman range has both ends whole and roman, with the end above the start"
     is none
 }
 
+test reprinted {
+  "45f", :chicago       => "45f"
+  "321-8t", :chicago    => "321–28t"
+  "vii-ixf", :minimal   => "vii–ixf"
+  "xin", :chicago       => "xin"
+  "45n3", :chicago      => "45n3"
+  "45nn12-4", :chicago  => "45nn12–14"
+  "45nn12–14", :minimal => "45nn12–4"
+  "xinn101-8", :full    => "xinn101–108"
+  "in999999", :chicago  => "in999999"
+}
+
+test "a figure or a table has its letter once, after a page or a whole range" {
+  expect parse(each("f", "t", "45ff", "45ft", "45F", "45 f", "45f-46", "45f-46f", "45nf", "45fn"))
+    is none
+}
+
+test "notes follow a single page, with n for one and nn for a range" {
+  expect parse(each("n", "n3", "45nn", "45n3-5", "45nn3", "45nnn3-5", "45-46n", "45-46n3", "45n 3"))
+    is none
+}
+
+test "note numbers are arabic, with the rules and limits of pages" {
+  expect parse(each("45n0", "45n03", "45n1000000", "45nn3-3", "45nn12-1", "45niii", "xnni-ii"))
+    is none
+}
+
 test "a printed locator reads back" (locator: Locator, style: RangeStyle) {
   expect parse(locator.printed(style)) == locator
 }

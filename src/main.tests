@@ -113,6 +113,31 @@ test "front matter has roman pages, which print first" with scenarios {
   })
 }
 
+test "figures, tables and notes follow the text of their first page" with scenarios {
+  input = """
+    kilns | 45n10, 45n, 45t, 45n9, 45f, 45, 44-47, 45n, 321-5t, 325-328t, 329t, 322f, viiif, vii-ixt, viiin2
+    kilns | see also glazes
+    glazes | 7f, 7-8f, 7n, 8n
+
+    """
+  expected = """
+    glazes, 7–8f, 7n, 8n
+    kilns, vii–ixt, viiif, viiin2, 44–47, 45f, 45t, 45n, 45n9, 45n10, 321–28t, 322f, 329t. See also glazes
+
+    """
+  with_tool(() => { expect run_command("", input) == prints(expected) })
+}
+
+test "a page's numbered notes merge, and are abbreviated in the chosen style" with scenarios {
+  input = "salt | 45nn12-4, 45n13, 45nn14–18, 45n19, 46n13, 45nn8-10, xinn121-128, xxi-xxviii\n"
+  with_tool(() => {
+    expect run_command("--ranges minimal", input)
+      == prints("salt, xinn121–8, xxi–xxviii, 45nn8–10, 45nn12–8, 45n19, 46n13\n")
+    expect run_command("", "tea | 45nn3-5\ntea | iv\ntea | iiii\ntea | 45n3-5\n")
+      == refuses(1, "malformed: line 3")
+  })
+}
+
 test "arguments come in any order, and a dash is standard input" with scenarios {
   arguments = each("- --ranges full --order letter", "--order letter - --ranges full")
   with_tool(() => {
@@ -235,9 +260,13 @@ const pieces: List<Text> = [
   "see ",
   "also ",
   "\u{feff}",
+  "i",
+  "f",
+  "t",
+  "n",
 ]
 
-type Piece = Int where 0 <= it < 17
+type Piece = Int where 0 <= it < 21
 type Removed = Int where 0 <= it <= 3
 type Insertion = piece(Piece) | byte(u8)
 data Edit { position: u16, removed: Removed, insertion: Insertion }

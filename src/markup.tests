@@ -108,10 +108,16 @@ fn reading_of(bytes: [u8]) -> Reading {
 }
 
 fn in_model_terms(locator: Locator) -> model_markup.Locator {
-  model_markup.Locator {
-    is_roman: locator.series.numbering == :roman,
-    pages: Span { first: locator.span.first, last: locator.span.last },
+  span = Span { first: locator.span.first, last: locator.span.last }
+  (pages, form): (Span, model_markup.Form) = match locator.series.kind {
+    :plain => (span, :plain)
+    :figure => (span, :figure)
+    :table => (span, :table)
+    :note => (span, :note)
+    :numbered_notes(page) => (Span { first: page, last: page }, :notes(span))
   }
+
+  model_markup.Locator { is_roman: locator.series.numbering == :roman, pages, form }
 }
 
 // Tries each way to put up to `count` of the pieces between `before` and `after`.
@@ -135,12 +141,17 @@ test "every short roman page or range is read as the model reads it" {
   check_all_fillings("a|", "", ["i", "v", "x", "l", "c", "d", "m", "X", "-", "1"], 5)
 }
 
+test "every short locator with marks is read as the model reads it" {
+  check_all_fillings("a|", "", ["4", "v", "4-5", "iv–v", "-", "f", "t", "n", " "], 5)
+}
+
 test "every short reference is read as the model reads it" {
   check_all_fillings("a|", "", ["see", "also", "See", " ", "\t", ">", "1"], 5)
 }
 
 test "each byte is read as the model reads it, wherever it stands" {
-  sample = each(` a b@k>\#é | 7, 321–8 `, "a|see also b>c", "a|see b", " # c")
+  sample =
+    each(` a b@k>\#é | 7, 321–8 `, "a|see also b>c", "a|see b", " # c", "a|iv-xf,7t,in,4n2,4nn12-4")
   for at in 0..=sample.size {
     for byte in 0..256 {
       line = concat([sample.bytes[..at], [u8(byte)], sample.bytes[at..]])

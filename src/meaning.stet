@@ -5,9 +5,9 @@
 import ./collation { Order }
 import ./cycles { Walk }
 import ./markup { Line, ReferenceKind }
-import ./merging
+import ./merging { is_arrangement_of }
 import ./pages { RangeStyle }
-import ./locators { Locator, prints_before }
+import ./locators { Locator }
 
 // ## Lines
 
@@ -282,14 +282,7 @@ pub spec fn shows_the_given_pages(
   locators: [List<Locator>],
 ) -> Bool {
   locators.size == entries.size
-    and every at, shown in locators { is_merge_of(shown, locators_for(lines, entries[at])) }
-}
-
-// R4: no page is lost, added or listed twice, and locators that merely adjoin stay apart.
-pub spec fn is_merge_of(shown: [Locator], given: [Locator]) -> Bool {
-  merging.ascend(shown) and merging.span_alike(shown, given) and every later in 0..shown.size {
-    every earlier in 0..later { prints_before(shown[earlier], shown[later]) }
-  }
+    and every at, shown in locators { is_arrangement_of(shown, locators_for(lines, entries[at])) }
 }
 
 // The index's first lines, as many as there are lists of locators.

@@ -1,11 +1,33 @@
-// Merges an entry's locators (R4).
-import ./locators { Locator, Series }
+// Turns the locators that an entry is given into those that it prints (R4 and R13).
+import ./locators { Locator, Series, prints_before }
 
 // Whether a single one of the locators has all the series' numbers from `low` to `high`.
 pub spec fn spans(locators: [Locator], series: Series, low: Int, high: Int) -> Bool {
   any locator in locators {
     locator.series == series and locator.span.first <= low and high <= locator.span.last
   }
+}
+
+// R4: no place is lost, added or listed twice, and locators that merely adjoin stay apart.
+// R13: they're in order.
+pub spec fn is_arrangement_of(shown: [Locator], given: [Locator]) -> Bool {
+  span_alike(shown, given) and every later in 0..shown.size {
+    every earlier in 0..later {
+      prints_before(shown[earlier], shown[later]) and are_apart(shown[earlier], shown[later])
+    }
+  }
+}
+
+pub spec fn are_apart(a: Locator, b: Locator) -> Bool {
+  a.series != b.series or a.span.last < b.span.first or b.span.last < a.span.first
+}
+
+pub fn arrange(take given: List<Locator>) -> List<Locator> {
+  claim is_arrangement_of(result, old given)
+
+  var shown = merge(given)
+  shown.sort_by_int(locator => locator.print_key())
+  shown
 }
 
 // Each locator ends before the next starts, so a series' locators are together and share nothing.
@@ -25,7 +47,7 @@ pub spec fn span_alike(a: [Locator], b: [Locator]) -> Bool {
   }
 }
 
-pub fn merge(take locators: List<Locator>) -> List<Locator> {
+fn merge(take locators: List<Locator>) -> List<Locator> {
   // **P3.** The locators ascend and share no page, and they cover the same pages as before.
   // **R4.** Locators that merely adjoin stay apart, and no range is split.
   claim ascend(result), span_alike(result, old locators)

@@ -1,6 +1,6 @@
 fn merged(text: Str) -> Text {
   given = text.words().map(word => locators.parse(word) else panic("a bad test"))
-  merge(given).map(locator => locator.printed(:full)).join(" ")
+  arrange(given).map(locator => locator.printed(:full)).join(" ")
 }
 
 test merged {
@@ -13,4 +13,12 @@ test merged {
   "1-999999 2-3 999999"   => "1–999999"
   "5 v 4-6 iv-vi vi-x xi" => "iv–x xi 4–6"
   "1 mmmcmxcix i 3999"    => "i mmmcmxcix 1 3999"
+}
+
+test "each kind of place merges only with its own kind" {
+  expect merged("1-2f 2-3t 2-4f 3-5t 5f 2") == "1–4f 2 2–5t 5f"
+  expect merged("7n 8n 7n viin") == "viin 7n 8n"
+  expect merged("7nn1-3 8nn3-5 viinn2-4 7n3 7nn3-4 7n5") == "viinn2–4 7nn1–4 7n5 8nn3–5"
+  expect merged("999999n999999 999999n 999999t 999999f 999999 1f 1n1")
+    == "1f 1n1 999999 999999f 999999t 999999n 999999n999999"
 }

@@ -130,7 +130,7 @@ fn is_circular(lines: [Line], entry: Entry) -> Bool {
   }
 }
 
-// R4: any two that share a page become one, until no two do.
+// R4: any two that share a place become one, until no two do.
 fn merged(locators: [Locator]) -> List<Locator> {
   for j, b in locators {
     for i, a in locators[..j] {
@@ -148,6 +148,11 @@ fn merged(locators: [Locator]) -> List<Locator> {
 
 fn joined(a: Locator, b: Locator) -> Locator? {
   if a.is_roman != b.is_roman { return none }
+  if a.form is :notes(these) and b.form is :notes(those) and a.pages == b.pages {
+    return Locator { ..a, form: :notes(try union(these, those)) }
+  }
+
+  if a.form != b.form { return none }
   Locator { ..a, pages: try union(a.pages, b.pages) }
 }
 
@@ -158,7 +163,17 @@ fn union(a: Span, b: Span) -> Span? {
 }
 
 // These compare as R13 orders the locators.
-fn print_order(locator: Locator) -> (Bool, Int) { (not locator.is_roman, locator.pages.first) }
+fn print_order(locator: Locator) -> (Bool, Int, Int) {
+  on_page = match locator.form {
+    :plain => -3
+    :figure => -2
+    :table => -1
+    :note => 0
+    :notes(numbers) => numbers.first
+  }
+
+  (not locator.is_roman, locator.pages.first, on_page)
+}
 
 // R5, by arithmetic. `modulus` is the power of ten that has a zero for each digit that's kept.
 fn printed_end(start: Int, end: Int, style: Style) -> Int {
@@ -178,7 +193,15 @@ fn printed_span(span: Span, is_roman: Bool, style: Style) -> Text {
 }
 
 fn printed_locator(locator: Locator, style: Style) -> Text {
-  printed_span(locator.pages, locator.is_roman, style)
+  pages = printed_span(locator.pages, locator.is_roman, style)
+  match locator.form {
+    :plain => pages
+    :figure => "{pages}f"
+    :table => "{pages}t"
+    :note => "{pages}n"
+    :notes(numbers) if numbers.first == numbers.last => "{pages}n{numbers.first}"
+    :notes(numbers) => "{pages}nn{printed_span(numbers, false, style)}"
+  }
 }
 
 // `entries` is every entry, in index order.

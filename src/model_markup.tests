@@ -3,7 +3,8 @@
 
 pub data Level { heading: Text, key: Text? }
 pub data Span { first: Int, last: Int }
-pub data Locator { is_roman: Bool, pages: Span }
+pub type Form = plain | figure | table | note | notes(Span)
+pub data Locator { is_roman: Bool, pages: Span, form: Form }
 pub type Content = pages(List<Locator>) | see(List<Text>) | see_also(List<Text>)
 pub data Line { path: List<Level>, content: Content }
 pub type Reading = ignored | malformed | line(Line)
@@ -70,9 +71,25 @@ fn read_content(text: Str) -> Content {
 fn read_target(text: Str) -> List<Text> { levels(text).map(heading => read_name(heading)) }
 
 fn read_locator(text: Str) -> Locator {
-  is_roman = text.bytes.any(byte => "ivxlcdm".has(byte))
-  Locator { is_roman, pages: if is_roman { read_roman_span(text) } else { read_span(text) } }
+  (pages, form): (Str, Form) = match text.split('n').list() {
+    [whole] if whole.ends_with("f") => (whole[..whole.size - 1], :figure)
+    [whole] if whole.ends_with("t") => (whole[..whole.size - 1], :table)
+    [whole] => (whole, :plain)
+    [page, ""] if not has_dash(page) => (page, :note)
+    [page, number] if not has_dash(text) => (page, :notes(read_span(number)))
+    [page, "", range] if not has_dash(page) and has_dash(range) => (page, :notes(read_span(range)))
+    else => fail Malformed {}
+  }
+
+  is_roman = pages.bytes.any(byte => "ivxlcdm".has(byte))
+  Locator {
+    is_roman,
+    pages: if is_roman { read_roman_span(pages) } else { read_span(pages) },
+    form,
+  }
 }
+
+fn has_dash(text: Str) -> Bool { text.contains("-") or text.contains("–") }
 
 fn read_roman_span(text: Str) -> Span {
   ends = text.replace("–", "-").split('-').map(end => roman_values.get(end) else fail Malformed {})
