@@ -33,6 +33,7 @@ const names: List<Text> = [
   "alsop",
   "Jr.",
   "x; y",
+  "*1*",
 ]
 
 // Pages are drawn near these, where the rules for abbreviating change.
@@ -84,11 +85,12 @@ fn random_target(edit rng: Rng, headings: [Text], earlier: [Line]) -> List<Text>
 }
 
 fn random_locator(edit rng: Rng, landmark: Int) -> Locator {
-  form: Form = match rng.below(10) {
+  form: Form = match rng.below(12) {
     0 => :figure
     1 => :table
     2 => :note
     3 | 4 => :notes(random_span(edit rng, landmark))
+    5..=7 => :main
     else => :plain
   }
 
@@ -219,6 +221,7 @@ fn written_locator(edit rng: Rng, locator: Locator) -> Text {
 
   match locator.form {
     :plain => pages
+    :main => "*{pages}*"
     :figure => "{pages}f"
     :table => "{pages}t"
     :note => "{pages}n"
@@ -268,5 +271,7 @@ test "the books reach each kind of outcome, and each part of a printed line" {
     expect printed.contains(part)
   }
 
-  for part in ["i–", "mmmcmxcix", "f, ", "t, ", "n, ", "nn"] { expect printed.contains(part) }
+  for part in ["i–", "mmmcmxcix", "f, ", "t, ", "n, ", "nn", "*, "] {
+    expect printed.contains(part)
+  }
 }

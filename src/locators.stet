@@ -1,8 +1,8 @@
 // The forms of a locator, how each is read and printed, and the order in which they print.
 import ./pages { Numbering, Page, RangeStyle, Span, are_written_as }
 
-// `note` is a page's unnumbered note.
-pub type Kind = plain | figure | table | note | numbered_notes(page: Page)
+// Both `plain` and `main` give a page's text. `note` is its unnumbered note.
+pub type Kind = plain | main | figure | table | note | numbered_notes(page: Page)
 
 // A run of numbered places, such as the front matter's figures or the notes on page 45.
 pub data Series { numbering: Numbering = :arabic, kind: Kind = :plain }
@@ -12,7 +12,7 @@ pub data Locator { series: Series, span: Span } where fits(series, span)
 
 fn fits(series: Series, span: Span) -> Bool {
   match series.kind {
-    :plain | :figure | :table => series.numbering.has(span.last)
+    :plain | :main | :figure | :table => series.numbering.has(span.last)
     :note => series.numbering.has(span.last) and span.first == span.last
     :numbered_notes(page) => series.numbering.has(page)
   }
@@ -25,6 +25,7 @@ pub fn parse(text: Str) -> Locator? {
   // **Forms.** It reads each way to write a locator as that locator, and refuses everything else.
   claim every locator: Locator { (result == locator) == is_written_as(locator, text) }
 
+  if text.strip_prefix("*") is some(rest) { return parse_as(:main, try rest.strip_suffix("*")) }
   if text.strip_suffix("f") is some(rest) { return parse_as(:figure, rest) }
   if text.strip_suffix("t") is some(rest) { return parse_as(:table, rest) }
   (page, some(notes)) = text.cut('n') else return parse_as(:plain, text)
@@ -55,6 +56,9 @@ pub spec fn is_written_as(locator: Locator, text: [u8]) -> Bool {
   (numbering, span) = (locator.series.numbering, locator.span)
   match locator.series.kind {
     :plain => are_written_as(numbering, span, text)
+    :main => text.strip_prefix("*") is some(rest)
+      and rest.strip_suffix("*") is some(inner)
+      and are_written_as(numbering, span, inner)
     :figure => text.strip_suffix("f") is some(rest) and are_written_as(numbering, span, rest)
     :table => text.strip_suffix("t") is some(rest) and are_written_as(numbering, span, rest)
     :note => text.strip_suffix("n") is some(rest) and are_written_as(numbering, span, rest)
@@ -76,6 +80,7 @@ pub spec fn Locator.spelling(self, style: RangeStyle) -> [u8] {
   numbering = @series.numbering
   match @series.kind {
     :plain => numbering.spelling(@span, style)
+    :main => "*" + numbering.spelling(@span, style) + "*"
     :figure => numbering.spelling(@span, style) + "f"
     :table => numbering.spelling(@span, style) + "t"
     :note => numbering.spelling(@span, style) + "n"
@@ -92,6 +97,7 @@ pub fn Locator.printed(self, style: RangeStyle) -> Text {
   numbering = @series.numbering
   match @series.kind {
     :plain => numbering.printed(@span, style)
+    :main => "*{numbering.printed(@span, style)}*"
     :figure => numbering.printed(@span, style) + "f"
     :table => numbering.printed(@span, style) + "t"
     :note => numbering.printed(@span, style) + "n"
@@ -109,7 +115,7 @@ pub spec fn prints_before(a: Locator, b: Locator) -> Bool {
   if a.series.numbering != b.series.numbering { return a.series.numbering == :roman }
   if first_page(a) != first_page(b) { return first_page(a) < first_page(b) }
   match (a.series.kind, b.series.kind) {
-    (:plain, :figure | :table | :note | :numbered_notes(_)) => true
+    (:plain | :main, :figure | :table | :note | :numbered_notes(_)) => true
     (:figure, :table | :note | :numbered_notes(_)) => true
     (:table, :note | :numbered_notes(_)) => true
     (:note, :numbered_notes(_)) => true
@@ -127,10 +133,11 @@ const base = pages.max_page + 1
 
 table rank(kind: Kind) -> Int {
   :plain             => 0
-  :figure            => 1
-  :table             => 2
-  :note              => 3
-  :numbered_notes(_) => 4
+  :main              => 1
+  :figure            => 2
+  :table             => 3
+  :note              => 4
+  :numbered_notes(_) => 5
 }
 
 pub fn Locator.print_key(self) -> Int {

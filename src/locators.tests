@@ -12,6 +12,8 @@ test "a roman range has both ends whole and roman, with the end above the start"
 }
 
 test reprinted {
+  "*321-8*", :chicago   => "*321–28*"
+  "*iv*", :chicago      => "*iv*"
   "45f", :chicago       => "45f"
   "321-8t", :chicago    => "321–28t"
   "vii-ixf", :minimal   => "vii–ixf"
@@ -36,6 +38,11 @@ test "notes follow a single page, with n for one and nn for a range" {
 test "note numbers are arabic, with the rules and limits of pages" {
   expect parse(each("45n0", "45n03", "45n1000000", "45nn3-3", "45nn12-1", "45niii", "xnni-ii"))
     is none
+}
+
+test "a main discussion has one asterisk on each side of a page or a range" {
+  expect parse(each("*", "**", "*45", "45*", "**45**", "* 45*", "*45*-*48*", "*45*-48")) is none
+  expect parse(each("*45f*", "*45*f", "*45t*", "*45n*", "*45*n", "*45n3*", "45n*3*")) is none
 }
 
 test "a printed locator reads back" (locator: Locator, style: RangeStyle) {

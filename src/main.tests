@@ -138,6 +138,36 @@ test "a page's numbered notes merge, and are abbreviated in the chosen style" wi
   })
 }
 
+test "main discussions are taken out of the plain pages" with scenarios {
+  input = """
+    tea | 40-50, 7, 98-112, 47f, 43t
+    tea | *41-44*, *44-6*, *6-8*, *100*, *101*
+    tea > green | 42, iv-x, *vi-ix*, 6
+    M*A*S*H | *3*, 3
+    M*A*S*H | see also tea
+
+    """
+  expected = """
+    M*A*S*H, *3*. See also tea
+    tea, *6–8*, 40, *41–46*, 43t, 47–50, 47f, 98–99, *100*, *101*, 102–12
+      green, iv–v, *vi–ix*, x, 6, 42
+
+    """
+  with_tool(() => {
+    expect run_command("", input) == prints(expected)
+    expect run_command("", "tea | *45*, 45f\ntea | *45f*\n") == refuses(1, "malformed: line 2")
+  })
+}
+
+test "every form of locator conflicts with see" with scenarios {
+  with_tool(() => {
+    for locator in ["xin", "xi", "*3*", "3f", "3t", "3n1", "3nn1-2"] {
+      expect run_command("", "chai | see tea\ntea | *3*\nchai | {locator}\n")
+        == refuses(4, "conflict: line 3")
+    }
+  })
+}
+
 test "arguments come in any order, and a dash is standard input" with scenarios {
   arguments = each("- --ranges full --order letter", "--order letter - --ranges full")
   with_tool(() => {
@@ -264,9 +294,10 @@ const pieces: List<Text> = [
   "f",
   "t",
   "n",
+  "*",
 ]
 
-type Piece = Int where 0 <= it < 21
+type Piece = Int where 0 <= it < 22
 type Removed = Int where 0 <= it <= 3
 type Insertion = piece(Piece) | byte(u8)
 data Edit { position: u16, removed: Removed, insertion: Insertion }

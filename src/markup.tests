@@ -111,6 +111,7 @@ fn in_model_terms(locator: Locator) -> model_markup.Locator {
   span = Span { first: locator.span.first, last: locator.span.last }
   (pages, form): (Span, model_markup.Form) = match locator.series.kind {
     :plain => (span, :plain)
+    :main => (span, :main)
     :figure => (span, :figure)
     :table => (span, :table)
     :note => (span, :note)
@@ -142,7 +143,7 @@ test "every short roman page or range is read as the model reads it" {
 }
 
 test "every short locator with marks is read as the model reads it" {
-  check_all_fillings("a|", "", ["4", "v", "4-5", "iv–v", "-", "f", "t", "n", " "], 5)
+  check_all_fillings("a|", "", ["4", "v", "4-5", "iv–v", "-", "f", "t", "n", "*", " "], 5)
 }
 
 test "every short reference is read as the model reads it" {
@@ -150,8 +151,13 @@ test "every short reference is read as the model reads it" {
 }
 
 test "each byte is read as the model reads it, wherever it stands" {
-  sample =
-    each(` a b@k>\#é | 7, 321–8 `, "a|see also b>c", "a|see b", " # c", "a|iv-xf,7t,in,4n2,4nn12-4")
+  sample = each(
+    ` a b@k>\#é | 7, 321–8 `,
+    "a|see also b>c",
+    "a|see b",
+    " # c",
+    "a|iv-xf,7t,in,4n2,4nn12-4,*2-3*",
+  )
   for at in 0..=sample.size {
     for byte in 0..256 {
       line = concat([sample.bytes[..at], [u8(byte)], sample.bytes[at..]])

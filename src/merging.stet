@@ -1,5 +1,6 @@
-// Turns the locators that an entry is given into those that it prints (R4 and R13).
+// Turns the locators that an entry is given into those that it prints (R4, R12 and R13).
 import ./locators { Locator, Series, prints_before }
+import ./pages { Span }
 
 // Whether a single one of the locators has all the series' numbers from `low` to `high`.
 pub spec fn spans(locators: [Locator], series: Series, low: Int, high: Int) -> Bool {
@@ -8,10 +9,29 @@ pub spec fn spans(locators: [Locator], series: Series, low: Int, high: Int) -> B
   }
 }
 
-// R4: no place is lost, added or listed twice, and locators that merely adjoin stay apart.
-// R13: they're in order.
+// R12: whether a number is given, and isn't a plain page that's also given as main.
+pub spec fn is_left(given: [Locator], series: Series, at: Int) -> Bool {
+  spans(given, series, at, at)
+    and not (series.kind == :plain and spans(given, Series { ..series, kind: :main }, at, at))
+}
+
+// R4 and R12: just the numbers that are left are shown, and two neighbors share a locator only if
+// they were given in one.
+pub spec fn shows_what_is_left(shown: [Locator], given: [Locator]) -> Bool {
+  every series: Series {
+    every at: Int {
+      spans(shown, series, at, at) == is_left(given, series, at)
+        and spans(shown, series, at, at + 1)
+          == (spans(given, series, at, at + 1)
+            and is_left(given, series, at)
+            and is_left(given, series, at + 1))
+    }
+  }
+}
+
+// R13: they're also in order, and no two overlap.
 pub spec fn is_arrangement_of(shown: [Locator], given: [Locator]) -> Bool {
-  span_alike(shown, given) and every later in 0..shown.size {
+  shows_what_is_left(shown, given) and every later in 0..shown.size {
     every earlier in 0..later {
       prints_before(shown[earlier], shown[later]) and are_apart(shown[earlier], shown[later])
     }
@@ -25,7 +45,7 @@ pub spec fn are_apart(a: Locator, b: Locator) -> Bool {
 pub fn arrange(take given: List<Locator>) -> List<Locator> {
   claim is_arrangement_of(result, old given)
 
-  var shown = merge(given)
+  var shown = take_out_main(merge(given))
   shown.sort_by_int(locator => locator.print_key())
   shown
 }
@@ -70,4 +90,43 @@ fn merge(take locators: List<Locator>) -> List<Locator> {
   }
 
   merged
+}
+
+fn take_out_main(take merged: List<Locator>) -> List<Locator> {
+  proved require ascend(merged)
+  claim ascend(result), shows_what_is_left(result, old merged)
+
+  if not merged.any(locator => locator.series.kind == :main) { return merged }
+  var left = List<Locator>()
+  for locator in merged {
+    if locator.series.kind == :plain {
+      left.append(pieces_left(locator, merged))
+    } else {
+      left.push(locator)
+    }
+  }
+
+  left
+}
+
+// Returns what's left of a plain locator between the main ones in `merged`.
+fn pieces_left(plain: Locator, merged: [Locator]) -> List<Locator> {
+  proved require plain.series.kind == :plain, ascend(merged)
+
+  // The main locators that share a page with this one are next to each other.
+  as_main = Locator { ..plain, series: Series { ..plain.series, kind: :main } }
+  from = merged.partition_point(other => other.end() < as_main.start())
+  var pieces = List<Locator>(), first = plain.span.first
+  for main in merged[from..] {
+    if main.start() > as_main.end() { break }
+    if first < main.span.first {
+      pieces.push(Locator { ..plain, span: Span { first, last: main.span.first - 1 } })
+    }
+
+    if main.span.last >= plain.span.last { return pieces }
+    first = main.span.last + 1
+  }
+
+  pieces.push(Locator { ..plain, span: Span { first, last: plain.span.last } })
+  pieces
 }

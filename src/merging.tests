@@ -22,3 +22,17 @@ test "each kind of place merges only with its own kind" {
   expect merged("999999n999999 999999n 999999t 999999f 999999 1f 1n1")
     == "1f 1n1 999999 999999f 999999t 999999n 999999n999999"
 }
+
+test "main pages are taken out of the plain locators" {
+  expect merged("40-50 *41-46*") == "40 *41–46* 47–50"
+  expect merged("5 *5* 7-9 *6-10*") == "*5* *6–10*"
+  expect merged("1-3 4-6 7-9 *3-7*") == "1–2 *3–7* 8–9"
+  expect merged("1-9 *2* *3* *5-6* *6-7*") == "1 *2* *3* 4 *5–7* 8–9"
+  expect merged("1-999999 *1* *999999*") == "*1* 2–999998 *999999*"
+  expect merged("i-mmmcmxcix *mmmcmxcix*") == "i–mmmcmxcviii *mmmcmxcix*"
+}
+
+test "main pages take nothing from the other numbering, or from what isn't text" {
+  expect merged("iv-vi *5* 7-9 *viii*") == "iv–vi *viii* *5* 7–9"
+  expect merged("4-6f 4-6t 5n 5nn4-6 *5*") == "4–6f 4–6t *5* 5n 5nn4–6"
+}

@@ -162,10 +162,29 @@ fn union(a: Span, b: Span) -> Span? {
   Span { first: min(a.first, b.first), last: max(a.last, b.last) }
 }
 
+// R12: each main locator in turn cuts its pages out of the plain ones.
+fn without_main_pages(locators: [Locator]) -> List<Locator> {
+  var left = copy locators
+  for main in locators.filter(locator => locator.form == :main) {
+    left = left.flat_map(locator => cut(locator, main))
+  }
+
+  left
+}
+
+fn cut(locator: Locator, main: Locator) -> List<Locator> {
+  if locator.form != :plain or locator.is_roman != main.is_roman { return [locator] }
+  before = Span { ..locator.pages, last: min(locator.pages.last, main.pages.first - 1) }
+  after = Span { ..locator.pages, first: max(locator.pages.first, main.pages.last + 1) }
+  [before, after]
+    .filter(pages => pages.first <= pages.last)
+    .map(pages => Locator { ..locator, pages })
+}
+
 // These compare as R13 orders the locators.
 fn print_order(locator: Locator) -> (Bool, Int, Int) {
   on_page = match locator.form {
-    :plain => -3
+    :plain | :main => -3
     :figure => -2
     :table => -1
     :note => 0
@@ -196,6 +215,7 @@ fn printed_locator(locator: Locator, style: Style) -> Text {
   pages = printed_span(locator.pages, locator.is_roman, style)
   match locator.form {
     :plain => pages
+    :main => "*{pages}*"
     :figure => "{pages}f"
     :table => "{pages}t"
     :note => "{pages}n"
@@ -212,7 +232,7 @@ fn entry_line(entry: Entry, lines: [Line], entries: [Entry], style: Style) -> Te
     if line.content is :pages(listed) { locators.extend(listed) }
   }
 
-  for locator in merged(locators).sorted_by(each => print_order(each)) {
+  for locator in without_main_pages(merged(locators)).sorted_by(each => print_order(each)) {
     text.add(", {printed_locator(locator, style)}")
   }
 

@@ -3,7 +3,7 @@
 
 pub data Level { heading: Text, key: Text? }
 pub data Span { first: Int, last: Int }
-pub type Form = plain | figure | table | note | notes(Span)
+pub type Form = plain | main | figure | table | note | notes(Span)
 pub data Locator { is_roman: Bool, pages: Span, form: Form }
 pub type Content = pages(List<Locator>) | see(List<Text>) | see_also(List<Text>)
 pub data Line { path: List<Level>, content: Content }
@@ -72,6 +72,7 @@ fn read_target(text: Str) -> List<Text> { levels(text).map(heading => read_name(
 
 fn read_locator(text: Str) -> Locator {
   (pages, form): (Str, Form) = match text.split('n').list() {
+    [whole] if whole.split('*').list() is ["", inner, ""] => (inner, :main)
     [whole] if whole.ends_with("f") => (whole[..whole.size - 1], :figure)
     [whole] if whole.ends_with("t") => (whole[..whole.size - 1], :table)
     [whole] => (whole, :plain)
