@@ -3,8 +3,9 @@ import ./roman
 
 pub const max_page = 999_999
 
-// A note's number has the same rules and limits.
-pub type Page = Int where 1 <= it <= max_page
+// A note's number has the same rules and limits. An input can hold eight million locators, and an
+// Int here would double their size.
+pub type Page = i32 where 1 <= it <= max_page
 
 // A single number has `first == last`.
 pub data Span { first: Page, last: Page } where first <= last

@@ -2,7 +2,7 @@
 part proofs/roman
 
 pub const max_value = 3999
-pub type Value = Int where 1 <= it <= max_value
+pub type Value = i32 where 1 <= it <= max_value
 
 const thousands: List<Text> = ["", "m", "mm", "mmm"]
 const hundreds: List<Text> = ["", "c", "cc", "ccc", "cd", "d", "dc", "dcc", "dccc", "cm"]

@@ -18,7 +18,8 @@ test "only the standard form, in lower case, is a numeral" {
 }
 
 test "every numeral is the model's, and reads back" {
-  for value in 1..=3999 {
+  for number in 1..=3999 {
+    value = Value(number)
     expect numeral(value) == model_markup.roman_numeral(value)
     expect parse(numeral(value)) == value
   }
