@@ -84,6 +84,12 @@ fn random_target(edit rng: Rng, headings: [Text], earlier: [Line]) -> List<Text>
   random_path(edit rng, headings, earlier)
 }
 
+// These are near each other, so they often overlap.
+pub fn random_locators(edit rng: Rng, count: Int) -> List<Locator> {
+  landmark = pick(edit rng, landmarks)
+  List.filled_by(count, _ => random_locator(edit rng, landmark))
+}
+
 fn random_locator(edit rng: Rng, landmark: Int) -> Locator {
   form: Form = match rng.below(12) {
     0 => :figure

@@ -66,3 +66,29 @@ awk 'BEGIN { print "a|1"; for (i = 0; i < 5592000; i++) printf "\357\273\277"; p
 echo 'a, 1, 2' | cmp - out
 awk 'BEGIN { for (i = 999999; i > 0; i--) printf "\357\273\277\357\273\277a|%d\n", i }' | "$PROGRAM" > out
 awk 'BEGIN { printf "a"; for (i = 1; i <= 999999; i++) printf ", %d", i; print "" }' | cmp - out
+
+# Every other page is main, and cuts up one long range.
+awk 'BEGIN { printf "a|1-999999"; for (i = 999998; i > 0; i -= 2) printf ",*%d*", i }' | "$PROGRAM" > out
+awk 'BEGIN { printf "a, 1"; for (i = 2; i < 999999; i += 2) printf ", *%d*, %d", i, i + 1; print "" }' | cmp - out
+
+# A million plain pages, and a million main ones that leave nothing of them.
+awk 'BEGIN { printf "a|1"; for (i = 999999; i > 0; i--) printf ",%d,*%d*", i, i }' | "$PROGRAM" > out
+awk 'BEGIN { printf "a"; for (i = 1; i <= 999999; i++) printf ", *%d*", i; print "" }' | cmp - out
+
+# Many entries whose ranges are as long as can be, which mustn't be taken page by page.
+awk 'BEGIN { for (i = 0; i < 260000; i++) printf "%06d|1-999999,*2-999998*,1-999999f,1nn1-999999,i-mmmcmxcixt\n", i }' | "$PROGRAM" > out
+awk 'BEGIN {
+  for (i = 0; i < 260000; i++) printf "%06d, i–mmmcmxcixt, 1, 1–999999f, 1nn1–999999, *2–999998*, 999999\n", i
+}' | cmp - out
+
+# Each of 400,000 pages has every kind of place, in the opposite order.
+awk 'BEGIN { printf "a|1"; for (i = 400000; i > 0; i--) printf ",%dn1,%dn,%dt,%df,%d", i, i, i, i, i }' | "$PROGRAM" > out
+awk 'BEGIN { printf "a"; for (i = 1; i <= 400000; i++) printf ", %d, %df, %dt, %dn, %dn1", i, i, i, i, i; print "" }' | cmp - out
+
+# Eight million roman pages, and then one numeral that fills the input.
+awk 'BEGIN { printf "a|m"; for (i = 0; i < 2790000; i++) printf ",x,v,i" }' | "$PROGRAM" > out
+echo 'a, i, v, x, m' | cmp - out
+code=0
+{ printf 'a|'; head -c 16777214 /dev/zero | tr '\0' m; } | "$PROGRAM" > out 2> err || code=$?
+[ "$code" = 1 ]
+echo 'malformed: line 1' | cmp - err
