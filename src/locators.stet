@@ -1,4 +1,6 @@
 // The forms of a locator, how each is read and printed, and the order in which they print.
+part proofs/locators
+
 import ./pages { Numbering, Page, RangeStyle, Span, are_written_as }
 
 // Both `plain` and `main` give a page's text. `note` is its unnumbered note.
@@ -23,7 +25,9 @@ fn fits(series: Series, span: Span) -> Bool {
 // Reads a locator with no spaces around it.
 pub fn parse(text: Str) -> Locator? {
   // **Forms.** It reads each way to write a locator as that locator, and refuses everything else.
-  claim every locator: Locator { (result == locator) == is_written_as(locator, text) }
+  claim every locator: Locator { (result == locator) == is_written_as(locator, text) } by {
+    marks_tell_the_form(locator, text)
+  }
 
   if text.strip_prefix("*") is some(rest) { return parse_as(:main, try rest.strip_suffix("*")) }
   if text.strip_suffix("f") is some(rest) { return parse_as(:figure, rest) }
@@ -33,12 +37,23 @@ pub fn parse(text: Str) -> Locator? {
 }
 
 fn parse_as(kind: Kind, text: Str) -> Locator? {
+  proved require kind is :plain | :main | :figure | :table
+  claim every locator: Locator {
+    (result == locator)
+      == (locator.series.kind == kind
+        and are_written_as(locator.series.numbering, locator.span, text))
+  }
+
   (numbering, span) = try pages.parse_pages(text)
   Locator { series: Series { numbering, kind }, span }
 }
 
 // Takes what comes before and after the first `n`.
 fn parse_notes(before: Str, after: Str) -> Locator? {
+  claim every locator: Locator {
+    (result == locator) == are_notes_written_as(locator, before, after)
+  }
+
   (numbering, page) = try pages.parse_pages(before)
   if page.first != page.last { return none }
   if after.is_empty() {

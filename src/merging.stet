@@ -1,4 +1,6 @@
 // Turns the locators that an entry is given into those that it prints (R4, R12 and R13).
+part proofs/merging
+
 import ./locators { Locator, Series, prints_before }
 import ./pages { Span }
 
@@ -46,7 +48,10 @@ pub fn arrange(take given: List<Locator>) -> List<Locator> {
   claim is_arrangement_of(result, old given)
 
   var shown = take_out_main(merge(given))
+  spec left = shown
+  prove shows_what_is_left(left, old given)
   shown.sort_by_int(locator => locator.print_key())
+  proof sorting_arranges(shown, left, old given)
   shown
 }
 
@@ -98,7 +103,28 @@ fn take_out_main(take merged: List<Locator>) -> List<Locator> {
 
   if not merged.any(locator => locator.series.kind == :main) { return merged }
   var left = List<Locator>()
-  for locator in merged {
+  for at, locator in merged {
+    invariant ascend(left)
+    invariant every done in left {
+      every next in merged[at..] { done.end() < next.start() }
+    }
+
+    invariant every series: Series {
+      every number: Int {
+        spans(left, series, number, number)
+          == (spans(merged[..at], series, number, number) and is_left(merged, series, number))
+      }
+    }
+
+    invariant every series: Series {
+      every number: Int {
+        spans(left, series, number, number + 1)
+          == (spans(merged[..at], series, number, number + 1)
+            and is_left(merged, series, number)
+            and is_left(merged, series, number + 1))
+      }
+    }
+
     if locator.series.kind == :plain {
       left.append(pieces_left(locator, merged))
     } else {
@@ -112,13 +138,22 @@ fn take_out_main(take merged: List<Locator>) -> List<Locator> {
 // Returns what's left of a plain locator between the main ones in `merged`.
 fn pieces_left(plain: Locator, merged: [Locator]) -> List<Locator> {
   proved require plain.series.kind == :plain, ascend(merged)
+  claim are_pieces_before(result, plain, merged, plain.span.last + 1)
 
   // The main locators that share a page with this one are next to each other.
   as_main = Locator { ..plain, series: Series { ..plain.series, kind: :main } }
   from = merged.partition_point(other => other.end() < as_main.start())
   var pieces = List<Locator>(), first = plain.span.first
-  for main in merged[from..] {
+  for at in from..merged.size {
+    invariant plain.span.first <= first <= plain.span.last
+    invariant are_pieces_before(pieces, plain, merged, first)
+    invariant first == plain.span.first or spans(merged, as_main.series, first - 1, first - 1)
+    invariant every done in merged[..at] { done.end() < as_main.series.position(first) }
+    invariant every next in merged[at..] { as_main.series.position(first) <= next.end() }
+
+    main = merged[at]
     if main.start() > as_main.end() { break }
+    prove main.series == as_main.series
     if first < main.span.first {
       pieces.push(Locator { ..plain, span: Span { first, last: main.span.first - 1 } })
     }

@@ -30,6 +30,11 @@ pub fn parse_pages(text: Str) -> (Numbering, Span)? {
 }
 
 pub spec fn are_written_as(numbering: Numbering, span: Span, text: [u8]) -> Bool {
+  // So the marks around pages can't be taken for part of them.
+  claim if result {
+    every byte in text { byte is not '*' | 'f' | 't' | 'n' }
+  }
+
   match numbering {
     :roman => is_written_in_roman_as(span, text)
     :arabic => is_written_as(span, text)
@@ -44,6 +49,17 @@ fn parse_roman_span(text: Str) -> Span? {
   claim every span: Span { (result == span) == is_written_in_roman_as(span, text) }
 
   (start, end) = cut_at_dash(text)
+  prove every span: Span {
+    is_written_in_roman_as(span, text)
+      == (span.last <= 3999
+        and start == roman.spelling(span.first)
+        and if span.first == span.last {
+          end is none
+        } else {
+          end is some(numeral) and numeral == roman.spelling(span.last)
+        })
+  }
+
   first = try roman.parse(start)
   last = try roman.parse(end else return Span { first, last: first })
   if last > first { Span { first, last } } else { none }

@@ -11,6 +11,8 @@ const units: List<Text> = ["", "i", "ii", "iii", "iv", "v", "vi", "vii", "viii",
 
 // R11: each decimal digit is spelled by itself, and a number that's out of range has no spelling.
 pub spec fn spelling(value: Int) -> [u8] {
+  claim every letter in result { letter is 'i' | 'v' | 'x' | 'l' | 'c' | 'd' | 'm' }
+
   if not 1 <= value <= 3999 { return [] }
   digit_spelling(value / 1000, 'm', 'm', 'm')
     + digit_spelling(value / 100 % 10, 'c', 'd', 'm')

@@ -1,0 +1,53 @@
+// Why a locator's marks are enough to tell its form.
+part of locators
+
+// Whether the locator is a note or notes, written as these two texts with an `n` between them.
+spec fn are_notes_written_as(locator: Locator, before: [u8], after: [u8]) -> Bool {
+  (numbering, span) = (locator.series.numbering, locator.span)
+  match locator.series.kind {
+    :note => are_written_as(numbering, span, before) and after.size == 0
+    :numbered_notes(page) => are_written_as(numbering, Span { first: page, last: page }, before)
+      and if span.first == span.last {
+        pages.is_written_as(span, after)
+      } else {
+        after.strip_prefix("n") is some(range) and pages.is_written_as(span, range)
+      }
+    else => false
+  }
+}
+
+proof fn notes_are_cut_at_first_n(locator: Locator, text: [u8]) {
+  require locator.series.kind is :note | :numbered_notes(_)
+  claim is_written_as(locator, text)
+    == (text.find('n') is some(at) and are_notes_written_as(locator, text[..at], text[at + 1..]))
+
+  if locator.series.kind is :numbered_notes(page) {
+    numbering = locator.series.numbering
+    single = Span { first: page, last: page }
+    spelled = numbering.spelling(single, :full)
+    prove are_written_as(numbering, single, spelled)
+    prove if is_written_as(locator, text) { text.find('n') == spelled.size }
+    prove if text.find('n') is some(at) and are_written_as(numbering, single, text[..at]) {
+      text[..at] == spelled
+    }
+  }
+}
+
+proof fn marks_tell_the_form(locator: Locator, text: [u8]) {
+  spec kind = locator.series.kind
+  claim if is_written_as(locator, text) {
+    (text.first() == '*') == (kind == :main)
+      and (text.last() == 'f') == (kind == :figure)
+      and (text.last() == 't') == (kind == :table)
+      and text.has('n') == (kind is :note | :numbered_notes(_))
+  } by {
+    cases kind
+  }
+
+  claim if kind is :note | :numbered_notes(_) {
+    is_written_as(locator, text)
+      == (text.find('n') is some(at) and are_notes_written_as(locator, text[..at], text[at + 1..]))
+  }
+
+  if kind is :note | :numbered_notes(_) { notes_are_cut_at_first_n(locator, text) }
+}
