@@ -49,7 +49,6 @@ pub fn arrange(take given: List<Locator>) -> List<Locator> {
 
   var shown = take_out_main(merge(given))
   spec left = shown
-  prove shows_what_is_left(left, old given)
   shown.sort_by_int(locator => locator.print_key())
   proof sorting_arranges(shown, left, old given)
   shown
@@ -104,7 +103,6 @@ fn take_out_main(take merged: List<Locator>) -> List<Locator> {
   if not merged.any(locator => locator.series.kind == :main) { return merged }
   var left = List<Locator>()
   for at, locator in merged {
-    invariant ascend(left)
     invariant every done in left {
       every next in merged[at..] { done.end() < next.start() }
     }

@@ -45,7 +45,6 @@ pub proof fn each_place_is_listed_once(shown: [Locator], given: [Locator], place
   given_by_series(given, place)
   (series, at) = (series_of(place), number_of(place))
   prove spans(shown, series, at, at) == is_left(given, series, at)
-  prove spans(shown, main_series_of(place), at, at) == is_left(given, main_series_of(place), at)
 }
 
 // **Rule 8.** A page's text prints as main exactly when it's marked as main.
@@ -53,6 +52,7 @@ pub proof fn main_pages_stay_main(shown: [Locator], given: [Locator], place: Pla
   require is_arrangement_of(shown, given)
   claim is_main(shown, place) == is_main(given, place)
 
+  // In both lists, it comes down to whether the main series has the page.
   given_by_series(shown, place)
   given_by_series(given, place)
 }
@@ -74,12 +74,6 @@ pub proof fn order_is_ignored(a: [Locator], a_given: [Locator], b: [Locator], b_
 pub proof fn giving_back_changes_nothing(again: [Locator], shown: [Locator], given: [Locator]) {
   require is_arrangement_of(shown, given), is_arrangement_of(again, shown)
   claim again == shown
-
-  prove every series: Series {
-    every at: Int { is_left(shown, series, at) == spans(shown, series, at, at) }
-  }
-
-  prove merging.span_alike(again, shown)
 
   arrangements_agree(again, shown, shown, given)
 }

@@ -16,23 +16,6 @@ spec fn are_notes_written_as(locator: Locator, before: [u8], after: [u8]) -> Boo
   }
 }
 
-proof fn notes_are_cut_at_first_n(locator: Locator, text: [u8]) {
-  require locator.series.kind is :note | :numbered_notes(_)
-  claim is_written_as(locator, text)
-    == (text.find('n') is some(at) and are_notes_written_as(locator, text[..at], text[at + 1..]))
-
-  if locator.series.kind is :numbered_notes(page) {
-    numbering = locator.series.numbering
-    single = Span { first: page, last: page }
-    spelled = numbering.spelling(single, :full)
-    prove are_written_as(numbering, single, spelled)
-    prove if is_written_as(locator, text) { text.find('n') == spelled.size }
-    prove if text.find('n') is some(at) and are_written_as(numbering, single, text[..at]) {
-      text[..at] == spelled
-    }
-  }
-}
-
 proof fn marks_tell_the_form(locator: Locator, text: [u8]) {
   spec kind = locator.series.kind
   claim if is_written_as(locator, text) {
@@ -40,14 +23,10 @@ proof fn marks_tell_the_form(locator: Locator, text: [u8]) {
       and (text.last() == 'f') == (kind == :figure)
       and (text.last() == 't') == (kind == :table)
       and text.has('n') == (kind is :note | :numbered_notes(_))
-  } by {
-    cases kind
   }
 
   claim if kind is :note | :numbered_notes(_) {
     is_written_as(locator, text)
       == (text.find('n') is some(at) and are_notes_written_as(locator, text[..at], text[at + 1..]))
   }
-
-  if kind is :note | :numbered_notes(_) { notes_are_cut_at_first_n(locator, text) }
 }

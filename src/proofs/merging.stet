@@ -28,9 +28,9 @@ proof fn keys_are_in_order(a: Locator, b: Locator, left: [Locator], given: [Loca
   require are_apart(a, b), a.print_key() <= b.print_key()
   claim prints_before(a, b)
 
+  // Both first numbers are left, and a page that's main isn't left as plain.
   prove spans(left, a.series, a.span.first, a.span.first)
   prove spans(left, b.series, b.span.first, b.span.first)
-  prove is_left(given, a.series, a.span.first) and is_left(given, b.series, b.span.first)
 }
 
 proof fn sorting_arranges(shown: [Locator], left: [Locator], given: [Locator]) {
@@ -39,14 +39,6 @@ proof fn sorting_arranges(shown: [Locator], left: [Locator], given: [Locator]) {
   claim is_arrangement_of(shown, given)
 
   prove span_alike(shown, left)
-  prove shows_what_is_left(shown, given)
-  prove every later in 0..left.size {
-    every earlier in 0..later { are_apart(left[earlier], left[later]) }
-  }
-
-  prove every later in 0..shown.size {
-    every earlier in 0..later { are_apart(shown[earlier], shown[later]) }
-  }
 
   prove every later in 0..shown.size {
     every earlier in 0..later { prints_before(shown[earlier], shown[later]) }

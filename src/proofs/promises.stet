@@ -50,7 +50,6 @@ proof fn locator_is_in_both(a: [Locator], b: [Locator], locator: Locator) {
     ends_are_not_joined(b, other)
     prove not spans(b, series, first - 1, first) and not spans(b, series, last, last + 1)
     prove not spans(a, series, other.span.last, other.span.last + 1)
-    prove other == locator
   }
 }
 
@@ -65,6 +64,8 @@ proof fn arrangements_agree(a: [Locator], a_given: [Locator], b: [Locator], b_gi
   claim a == b
 
   prove are_all_apart(a) and are_all_apart(b)
+
+  // They have the same members, and R13 gives those only one order.
   prove every locator in a { b.has(locator) } by { locator_is_in_both(a, b, locator) }
   prove every locator in b { a.has(locator) } by { locator_is_in_both(b, a, locator) }
 

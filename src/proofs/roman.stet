@@ -30,10 +30,10 @@ spec fn spells_digit(text: [u8], digit: Int, unit: Int) -> Bool {
 
 proof fn digit_adds_up(digit: Int) {
   require 0 <= digit <= 9
-  claim spells_digit(units[digit], digit, 1) by { cases digit }
-  claim spells_digit(tens[digit], digit, 10) by { cases digit }
-  claim spells_digit(hundreds[digit], digit, 100) by { cases digit }
-  claim if digit <= 3 { spells_digit(thousands[digit], digit, 1000) } by { cases digit }
+  claim spells_digit(units[digit], digit, 1)
+  claim spells_digit(tens[digit], digit, 10)
+  claim spells_digit(hundreds[digit], digit, 100)
+  claim if digit <= 3 { spells_digit(thousands[digit], digit, 1000) }
 }
 
 proof fn numeral_adds_up(value: Value) {
