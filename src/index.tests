@@ -14,6 +14,11 @@ test "a byte order mark is skipped whether or not its line comes first" {
   expect index_of(each("\u{feff}a | 2\na | 1", "a | 1\n\u{feff}a | 2")) == "a, 1, 2\n"
 }
 
+test "a joined file's last line, if it has no ending, runs into the next file's first" {
+  expect index_of("a | 1\n# end" + "\u{feff}b | 2\nc | 3\n") == "a, 1\nc, 3\n"
+  expect index_of("a | 1" + "b | 2\n") fails Problem.malformed(1)
+}
+
 test "a U+FEFF anywhere but at the start of a line is an ordinary character" {
   expect index_of("tea | 1\n \u{feff}tea | 2\nt\u{feff}ea | 3\n")
     == "tea, 1\nt\u{feff}ea, 3\n\u{feff}tea, 2\n"
