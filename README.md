@@ -12,6 +12,11 @@ Build it with `stet build -o tmp/backindex`, and then:
     tea, 7
       green, 321–28, 329
 
+A locator may also be in the front matter, a figure, a table, a note or a main discussion:
+
+    $ printf 'tea | 40-50, *41-46*, 43t, 47f, 45n, 45nn12-4, xii-xiv\n' | tmp/backindex
+    tea, xii–xiv, 40, *41–46*, 43t, 45n, 45nn12–14, 47–50, 47f
+
 ## Limits to know
 - Headings that only look alike are different entries, such as one with a no-break space and one with
   a plain space, or the two encodings of `é`.
@@ -32,8 +37,12 @@ malformed, and `sort_form`, which says how a heading or a key sorts.
 returns. src/meaning.stet defines their words.
 - Every entry that the lines create prints exactly once, indented under its parent, and nothing else
   prints. Siblings are in order of their sort forms, and then of their headings.
-- An entry shows exactly the pages that its lines give it, ascending and with none twice. Locators
-  that merely adjoin stay apart.
+- An entry shows exactly the places that its lines give it, in R13's order and with none twice (P8).
+  Locators that merely adjoin stay apart, and a range is split only by main pages.
+- A page's text shows as main exactly when one of the entry's lines marks it main (P9).
+- The order of an entry's locators, and repeating them, doesn't change which it shows. Given back, the
+  ones that it shows are shown again (P10). src/promises.stet derives these, and P8 and P9, from
+  `format`'s claim.
 - It shows exactly the targets that its lines give it, once each and in index order, after the right
   `See` or `See also`. Every target is an entry, and no `see` steps lead in a circle.
 - The input is refused exactly when it has a malformed line, a conflict, an unknown target or a
@@ -45,11 +54,14 @@ returns. src/meaning.stet defines their words.
   line ending has the same lines as it has alone.
 
 **Its parts.**
-- A locator's text is accepted exactly when R3 allows it, and read as the pages that R3 gives. Each
-  style keeps exactly the digits that R5 says, and they expand to exactly the range's end (P1). For
-  `minimal`, no shorter suffix would (P2). See src/pages.stet.
-- Merging gives ascending locators that share no page, and that cover exactly the pages that were
-  given (P3). See src/merging.stet.
+- A locator's text is accepted exactly when it has one of the spec's forms, and read as the places
+  that the form, R3 and R11 give. Every printed locator reads back as itself. See src/locators.stet
+  and src/roman.stet.
+- For arabic pages and note numbers, each style keeps exactly the digits that R5 says, and they expand
+  to exactly the range's end (P1). For `minimal`, no shorter suffix would (P2). A roman range prints
+  whole. See src/pages.stet.
+- Merging locators of one kind gives ascending ones that share no page or note, and that cover exactly
+  those that were given (P3). See src/merging.stet.
 - Given a list of steps, the cycle finder names an entry exactly when one or more of them lead from
   it back to it (P4). It always ends, and never panics. See src/cycles.stet.
 
@@ -65,6 +77,8 @@ standard output. See src/main.stet.
 - What the arguments mean and their defaults, opening the right file, the size limit, and each
   failure's message and exit code.
 - Shuffling or repeating valid lines never changes the output (P5).
+- An entry's whole printed list, given back on a line, prints the same again (P10). The proofs cover
+  each locator and how they combine, but not splitting the line. See src/places.tests.
 - Byte order marks at the start of lines never change the output or the failure (P7). The proofs show
   that the same lines are read, but don't compare two runs' output.
 - No input makes the program panic, so any input gives an index or a listed failure (P6). That
