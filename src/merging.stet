@@ -76,6 +76,13 @@ fn merge(take locators: List<Locator>) -> List<Locator> {
   // **R4.** Locators that merely adjoin stay apart, and no range is split.
   claim ascend(result), span_alike(result, old locators)
 
+  // `ascend` goes by the same positions as the code, so this says it in the numbers themselves.
+  claim every at, later in result {
+    every earlier in result[..at] {
+      if earlier.series == later.series { earlier.span.last < later.span.first }
+    }
+  }
+
   locators.sort_by_int(locator => locator.start())
   var merged = List<Locator>()
   for at, locator in locators {
