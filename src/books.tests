@@ -241,13 +241,17 @@ fn written_roman_span(edit rng: Rng, span: Span) -> Text {
   if start == end { start } else { start + dash(edit rng) + end }
 }
 
-// The end loses any number of the digits that it shares with the start, unless a zero would lead.
+// The end loses any number of the digits that it shares with the start, but a zero may lead only
+// if two are left.
 fn written_span(edit rng: Rng, span: Span) -> Text {
   (start, end) = ("{span.first}", "{span.last}")
   if start == end { return start }
 
   var dropped = if start.size == end.size { rng.below(end.size) } else { 0 }
-  while start[..dropped] != end[..dropped] or end[dropped] == '0' { dropped -= 1 }
+  while start[..dropped] != end[..dropped] or (end[dropped] == '0' and dropped != end.size - 2) {
+    dropped -= 1
+  }
+
   "{start}{dash(edit rng)}{end[dropped..]}"
 }
 

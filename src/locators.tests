@@ -40,6 +40,11 @@ test "note numbers are arabic, with the rules and limits of pages" {
     is none
 }
 
+test "a note's end may begin with a zero by the length of its own start, and not its page's" {
+  expect reprinted("4nn101-03", :full) == "4nn101–103"
+  expect parse(each("104n08", "104nn4-08", "104nn01-03", "4nn104-04", "civ-08")) is none
+}
+
 test "a main discussion has one asterisk on each side of a page or a range" {
   expect parse(each("*", "**", "*45", "45*", "**45**", "* 45*", "*45*-*48*", "*45*-48")) is none
   expect parse(each("*45f*", "*45*f", "*45t*", "*45n*", "*45*n", "*45n3*", "45n*3*")) is none

@@ -49,6 +49,16 @@ test "the examples of each range style" with scenarios {
   })
 }
 
+test "a two-digit end may begin with a zero, in any style and form" with scenarios {
+  with_tool(() => {
+    expect run_command("", "tea | 104-08, 200–04, *1003-05*, 301-03t, 45nn101-03\n")
+      == prints("tea, 45nn101–3, 104–8, 200–204, 301–3t, *1003–5*\n")
+    expect run_command("--ranges full", "tea | 104-08, 108-12, 100-01, 999901-09\n")
+      == prints("tea, 100–101, 104–112, 999901–999909\n")
+    expect run_command("", "a | 101-02\nb | 7\nc | 4-08\n") == refuses(1, "malformed: line 3")
+  })
+}
+
 test "the example of a nested index in a file" with scenarios {
   expected = """
     cats, 5. See also dogs; dogs: breeds

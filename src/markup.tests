@@ -138,6 +138,11 @@ test "every short list of locators is read as the model reads it" {
   check_all_fillings("a|", "", ["0", "1", "28", "99999", "-", "–", ",", " ", "+"], 5)
 }
 
+test "every short end of a range is read as the model reads it" {
+  before = each("a|", "a|7nn") + each("4", "10", "99", "100", "104", "198", "1004", "999901") + "-"
+  check_all_fillings(before, "", ["0", "1", "4", "9", "+", "f"], 4)
+}
+
 test "every short roman page or range is read as the model reads it" {
   check_all_fillings("a|", "", ["i", "v", "x", "l", "c", "d", "m", "X", "-", "1"], 5)
 }

@@ -106,7 +106,8 @@ fn read_span(text: Str) -> Span {
     [page] => Span { first: read_page(page), last: read_page(page) }
     [start, end] => {
       first = read_page(start)
-      var last = read_page(end)
+      may_have_zero = start.size >= 3 and end.size == 2 and end.starts_with("0")
+      var last = if may_have_zero { read_digit(end[1]) } else { read_page(end) }
       if end.size < start.size { last += first - first % 10.pow(end.size) }
       if last <= first { fail Malformed {} }
       Span { first, last }
@@ -114,6 +115,8 @@ fn read_span(text: Str) -> Span {
     else => fail Malformed {}
   }
 }
+
+fn read_digit(byte: u8) -> Int { "0123456789".find(byte) else fail Malformed {} }
 
 fn read_page(digits: Str) -> Int {
   page = digits.to_int() else fail Malformed {}

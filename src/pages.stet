@@ -89,13 +89,18 @@ spec fn is_numeral(digits: [u8]) -> Bool {
   digits.size > 0 and digits[0] != '0' and every digit in digits { '0' <= digit <= '9' }
 }
 
+// R3: an end is a number too, except that two digits may begin with a zero after three or more.
+spec fn is_end_after(start: [u8], end: [u8]) -> Bool {
+  is_numeral(end) or (start.size >= 3 and end.size == 2 and end[0] == '0' and '0' <= end[1] <= '9')
+}
+
 // R3: an end with fewer digits than its start replaces that many of the start's final digits.
 spec fn expanded(start: [u8], end: [u8]) -> [u8] {
   if end.size < start.size { start[..start.size - end.size] + end } else { end }
 }
 
 spec fn expands_to(start: Page, digits: [u8], end: Page) -> Bool {
-  is_numeral(digits)
+  is_end_after(decimal(start), digits)
     and value_of_digits(expanded(decimal(start), digits), 10) == end
     and end > start
 }
@@ -135,7 +140,8 @@ fn expand(start: Page, digits: [u8]) -> Page? {
   // **R3.** The reader of a range follows the rule that `abbreviate` is proved against.
   claim every end: Page { (result == end) == expands_to(start, digits, end) }
 
-  if not is_number(digits) { return none }
+  is_padded = start >= 100 and digits is ['0', '0'..='9']
+  if not (is_number(digits) or is_padded) { return none }
   start_digits = "{start}"
   kept = max(start_digits.size - digits.size, 0)
   end = try parse_page(concat([start_digits.bytes[..kept], digits]))

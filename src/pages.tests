@@ -19,9 +19,25 @@ test "an arabic page is digits with no leading zero, from 1 to 999999" {
 }
 
 test "a range has one dash, no spaces and an end above its start" {
-  expect parse_span(each("98-2", "5-5", "321-1", "321-21", "107-08", "10-0", "9-1000000")) is none
+  expect parse_span(each("98-2", "5-5", "321-1", "321-21", "10-0", "9-1000000")) is none
   expect parse_span(each("-5", "5-", "5–", "1-2-3", "1–2-3", "1-2–3", "1 -2", "1- 2", "1—2"))
     is none
+}
+
+test "an end of two digits may begin with a zero, after a start of three or more" {
+  expect ends(each("107-08", "107–08")) == (107, 108)
+  expect ends("100-01") == (100, 101)
+  expect ends("1004-08") == (1004, 1008)
+  expect ends("999901-09") == (999_901, 999_909)
+}
+
+test "an end that begins with a zero still has to be above its start" {
+  expect parse_span(each("104-04", "198-02", "100-00", "199-00", "999-01", "999999-00")) is none
+}
+
+test "every other leading zero is refused" {
+  expect parse_span(each("4-08", "10-09", "4-010", "1004-008", "1004-018", "104-0108")) is none
+  expect parse_span(each("100-0", "104-008", "104-0x", "104-0 ", "004-08", "0104-08", "08")) is none
 }
 
 test abbreviate {
