@@ -1,4 +1,4 @@
-// backindex [--order word|letter] [--ranges chicago|minimal|full] [FILE]
+// backindex [--order word|letter] [--ranges chicago|minimal|full|two-digit] [FILE]
 //
 // Reads the arguments and the input, and prints the index or the failure.
 import io

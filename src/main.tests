@@ -59,6 +59,35 @@ test "a two-digit end may begin with a zero, in any style and form" with scenari
   })
 }
 
+test "the examples of the two-digit style" with scenarios {
+  with_tool(() => {
+    input = "tea | 321-8, 3-7, 8-12, 45-8, 104-108, 200-204, 1003-1005, 1496-8, 77\n"
+      + "coffee | 98-102, 110-9, 995-1004\n"
+    expect run_command("--ranges two-digit", input) == prints(
+      "coffee, 98–102, 110–19, 995–1004\n"
+        + "tea, 3–7, 8–12, 45–48, 77, 104–08, 200–04, 321–28, 1003–05, 1496–98\n"
+    )
+    forms = "finches | 101-109, *103-6*, 200-2f, 301-3t, 412nn101-3, 45nn3-5, xii-xiv\n"
+      + "finches | 202-207f\n"
+    expect run_command("--order letter --ranges two-digit", forms) == prints(
+      "finches, xii–xiv, 45nn3–5, 101–02, *103–06*, 107–09, 200–07f, 301–03t, 412nn101–03\n"
+    )
+    expect run_command("--ranges two-digit", "a | 104-08\nb | 104-04\n")
+      == refuses(1, "malformed: line 2")
+    expect run_command("--ranges two-digit", "a | 1004-08\nb | 1004-008\n")
+      == refuses(1, "malformed: line 2")
+  })
+}
+
+test "two-digit goes by the hundreds that a range has after merging and taking out" with scenarios {
+  with_tool(() => {
+    expect run_command(
+      "--ranges two-digit",
+      "a | 104-50, 150-208, 7nn198-202\nb | 104-208, *199-200*\n",
+    ) == prints("a, 7nn198–202, 104–208\nb, 104–98, *199–200*, 201–08\n")
+  })
+}
+
 test "the example of a nested index in a file" with scenarios {
   expected = """
     cats, 5. See also dogs; dogs: breeds
@@ -192,6 +221,8 @@ test "a wrong command line is reported before anything else" with scenarios {
       "absent.idx --order",
       "--ranges",
       "--ranges Full",
+      "--ranges two",
+      "--ranges two_digit",
       "--order --ranges full",
       "--order word --order word",
       "--ranges full --ranges minimal",
@@ -230,7 +261,8 @@ test "a reader that goes away ends the tool with 141" with scenarios {
 
 // Runs the tool on standard input, and expects exactly what the model gives.
 fn check_against_model(input: [u8], options: model.Options) {
-  expect run_command("--order {options.order.name} --ranges {options.ranges.name}", input)
+  ranges = options.ranges.name.replace("_", "-")
+  expect run_command("--order {options.order.name} --ranges {ranges}", input)
     == match model.run(input, options) {
       :printed(output) => prints(output)
       :malformed(line_number) => refuses(1, "malformed: line {line_number}")

@@ -2,7 +2,7 @@
 import ./model_markup { Line, Locator, Span, roman_numeral }
 
 pub type Order = word | letter
-pub type Style = chicago | minimal | full
+pub type Style = chicago | minimal | full | two_digit
 pub data Options { order: Order = :word, ranges: Style = :chicago }
 
 pub type Outcome =
@@ -195,13 +195,16 @@ fn print_order(locator: Locator) -> (Bool, Int, Int) {
 }
 
 // R5, by arithmetic. `modulus` is the power of ten that has a zero for each digit that's kept.
-fn printed_end(start: Int, end: Int, style: Style) -> Int {
-  if style == :full or "{start}".size != "{end}".size { return end }
-  if style == :chicago and (start < 100 or start % 100 == 0) { return end }
+fn printed_end(start: Int, end: Int, style: Style) -> Text {
+  if style == :full or "{start}".size != "{end}".size { return "{end}" }
+  if style == :chicago and (start < 100 or start % 100 == 0) { return "{end}" }
+  if style == :two_digit and end >= 10 and start / 100 == end / 100 {
+    return (end % 100).zero_pad(2)
+  }
 
   var modulus = if style == :chicago and start % 100 >= 10 { 100 } else { 10 }
   while start / modulus != end / modulus { modulus *= 10 }
-  end % modulus
+  "{end % modulus}"
 }
 
 fn printed_span(span: Span, is_roman: Bool, style: Style) -> Text {

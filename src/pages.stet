@@ -13,7 +13,12 @@ pub data Span { first: Page, last: Page } where first <= last
 // In the order that they print.
 pub type Numbering = roman | arabic
 
-pub type RangeStyle = chicago | minimal | full
+pub table RangeStyle | name: Str {
+  chicago            | "chicago"
+  minimal            | "minimal"
+  full               | "full"
+  two_digit          | "two-digit"
+}
 
 pub fn Numbering.has(self, page: Page) -> Bool { self == :arabic or page <= roman.max_value }
 
@@ -166,8 +171,9 @@ spec fn printed_end(style: RangeStyle, start: Page, end: Page) -> [u8] {
 
   changed = changed_part(decimal(start), whole)
   if style == :minimal { return changed }
-  if start < 100 or start % 100 == 0 { return whole }
-  if 1 <= start % 100 <= 9 { return changed }
+  if style == :chicago and (start < 100 or start % 100 == 0) { return whole }
+  if style == :chicago and 1 <= start % 100 <= 9 { return changed }
+  if style == :two_digit and whole.size == 1 { return whole }
 
   last_two = whole[whole.size - 2..]
   if changed.size > last_two.size { changed } else { last_two }
@@ -211,7 +217,8 @@ pub fn abbreviate(style: RangeStyle, start: Page, end: Page) -> Text {
     :minimal => unchanged
     :chicago if start < 100 or start % 100 == 0 => 0
     :chicago if start % 100 <= 9 => unchanged
-    :chicago => min(unchanged, end_digits.size - 2)
+    :two_digit if start < 100 => 0
+    :chicago | :two_digit => min(unchanged, end_digits.size - 2)
   }
 
   end_digits[dropped..]

@@ -41,26 +41,45 @@ test "every other leading zero is refused" {
 }
 
 test abbreviate {
-  :chicago, 3, 9         => "9"
-  :chicago, 71, 72       => "72"
-  :chicago, 96, 117      => "117"
-  :chicago, 100, 104     => "104"
-  :chicago, 1100, 1113   => "1113"
-  :chicago, 101, 108     => "8"
-  :chicago, 109, 110     => "10"
-  :chicago, 808, 833     => "33"
-  :chicago, 1103, 1104   => "4"
-  :chicago, 110, 112     => "12"
-  :chicago, 321, 328     => "28"
-  :chicago, 498, 532     => "532"
-  :chicago, 998, 1002    => "1002"
-  :chicago, 1496, 1500   => "500"
-  :chicago, 12991, 13001 => "3001"
-  :minimal, 21, 28       => "8"
-  :minimal, 100, 104     => "4"
-  :minimal, 195, 203     => "203"
-  :minimal, 10, 101      => "101"
-  :full, 321, 328        => "328"
+  :chicago, 3, 9               => "9"
+  :chicago, 71, 72             => "72"
+  :chicago, 96, 117            => "117"
+  :chicago, 100, 104           => "104"
+  :chicago, 1100, 1113         => "1113"
+  :chicago, 101, 108           => "8"
+  :chicago, 109, 110           => "10"
+  :chicago, 808, 833           => "33"
+  :chicago, 1103, 1104         => "4"
+  :chicago, 110, 112           => "12"
+  :chicago, 321, 328           => "28"
+  :chicago, 498, 532           => "532"
+  :chicago, 998, 1002          => "1002"
+  :chicago, 1496, 1500         => "500"
+  :chicago, 12991, 13001       => "3001"
+  :minimal, 21, 28             => "8"
+  :minimal, 100, 104           => "4"
+  :minimal, 195, 203           => "203"
+  :minimal, 10, 101            => "101"
+  :full, 321, 328              => "328"
+  :two_digit, 3, 7             => "7"
+  :two_digit, 8, 12            => "12"
+  :two_digit, 45, 48           => "48"
+  :two_digit, 45, 52           => "52"
+  :two_digit, 98, 102          => "102"
+  :two_digit, 100, 101         => "01"
+  :two_digit, 100, 199         => "99"
+  :two_digit, 321, 328         => "28"
+  :two_digit, 1003, 1005       => "05"
+  :two_digit, 999_998, 999_999 => "99"
+}
+
+// Rule 1. Two digits would make the first of these 104 to 108, and the second 198 to 102.
+test "two-digit keeps more digits when the range runs into another hundred" {
+  expect abbreviate(:two_digit, 104, 208) == "208"
+  expect abbreviate(:two_digit, 198, 202) == "202"
+  expect abbreviate(:two_digit, 199, 200) == "200"
+  expect abbreviate(:two_digit, 1496, 1500) == "500"
+  expect abbreviate(:two_digit, 1004, 2004) == "2004"
 }
 
 test "a printed span reads back" (span: Span, style: RangeStyle) {
