@@ -123,6 +123,26 @@ pub fn Locator.printed(self, style: RangeStyle) -> Text {
   }
 }
 
+// A printed range, without the digits after its dash.
+spec data Frame { start: List<u8>, mark: List<u8> }
+
+spec fn Frame.holds(self, text: [u8]) -> Bool {
+  rest = text.strip_prefix(@start + "–") else return false
+  end = rest.strip_suffix(@mark) else return false
+  every byte in end { '0' <= byte <= '9' }
+}
+
+// **Rule 10.** The choice of style changes nothing but the digits after a range's dash.
+pub proof fn style_changes_only_the_end(locator: Locator, a: RangeStyle, b: RangeStyle) {
+  claim locator.spelling(a) == locator.spelling(b) or any frame: Frame {
+    frame.holds(locator.spelling(a)) and frame.holds(locator.spelling(b))
+  }
+
+  spec frame = frame_of(locator)
+  prove locator.spelling(a) == locator.spelling(b)
+    or (frame.holds(locator.spelling(a)) and frame.holds(locator.spelling(b)))
+}
+
 // ## Order
 
 // R13, in the spec's own words.

@@ -313,6 +313,23 @@ test "P5: a line means the same wherever it's moved or copied to" (
   expect index.format(changed.join(""), options) == index.format(input, options)
 }
 
+fn without_digits_after_dashes(text: Str) -> Text {
+  (first, some(rest)) = text.cut_text("–") else return text
+  first + "–" + without_digits_after_dashes(rest.trim_start_chars(ascii_set("0123456789")))
+}
+
+test "P11: the style changes nothing but the digits after a range's dash" (
+  seed: u64,
+  count: LineCount,
+  options: index.Options,
+) {
+  var rng = random.new(seed)
+  valid = books.random_book(edit rng, count, :valid)
+  input = books.written(edit rng, valid)
+  expect without_digits_after_dashes(index.format(input, options))
+    == without_digits_after_dashes(index.format(input, index.Options { ..options, ranges: :full }))
+}
+
 // Each edit puts a piece of the markup, or any byte, in place of a few bytes of a valid input.
 const pieces: List<Text> = [
   "",

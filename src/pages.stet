@@ -197,6 +197,9 @@ pub fn abbreviate(style: RangeStyle, start: Page, end: Page) -> Text {
   // **P1.** In every style, the digits expand to exactly the end.
   claim expands_to(start, result, end)
 
+  // `two-digit` keeps exactly two digits, unless the range runs into another hundred.
+  claim if style == :two_digit and end >= 10 { (result.size == 2) == (start / 100 == end / 100) }
+
   // **P2.** For `minimal`, they're the shortest suffix of the end that does.
   spec whole = decimal(end)
   claim result.size <= whole.size and result == whole[whole.size - result.size..]

@@ -30,3 +30,18 @@ proof fn marks_tell_the_form(locator: Locator, text: [u8]) {
       == (text.find('n') is some(at) and are_notes_written_as(locator, text[..at], text[at + 1..]))
   }
 }
+
+spec fn frame_of(locator: Locator) -> Frame {
+  start = decimal(locator.span.first)
+  match locator.series.kind {
+    :plain => Frame { start, mark: [] }
+    :main => Frame { start: "*" + start, mark: ['*'] }
+    :figure => Frame { start, mark: ['f'] }
+    :table => Frame { start, mark: ['t'] }
+    :note => Frame { start, mark: ['n'] }
+    :numbered_notes(page) => Frame {
+      start: before_notes(locator.series.numbering, page, locator.span) + start,
+      mark: [],
+    }
+  }
+}
