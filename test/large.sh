@@ -92,3 +92,21 @@ code=0
 { printf 'a|'; head -c 16777214 /dev/zero | tr '\0' m; } | "$PROGRAM" > out 2> err || code=$?
 [ "$code" = 1 ]
 echo 'malformed: line 1' | cmp - err
+
+# Every range from a six-digit page to the next, printed in two-digit and then read back. Those that
+# run into another hundred keep more digits. Odd and even starts are apart, so that nothing merges.
+awk 'BEGIN { for (i = 999998; i >= 100000; i--) printf "%d|%d-%d\n", i % 2, i, i + 1 }' > in
+"$PROGRAM" --ranges two-digit in > out
+awk 'BEGIN {
+  for (odd = 0; odd <= 1; odd++) {
+    printf "%d", odd
+    for (i = 100000 + odd; i < 999999; i += 2) {
+      unit = 100
+      while (int(i / unit) != int((i + 1) / unit)) unit *= 10
+      printf ", %d–%02d", i, (i + 1) % unit
+    }
+    print ""
+  }
+}' | cmp - out
+"$PROGRAM" --ranges full in > whole
+sed 's/,/|/' out | "$PROGRAM" --ranges full | cmp - whole
