@@ -3,7 +3,7 @@
 Checks a book indexer's headings, pages and cross-references, given in any order, and prints the
 sorted, nested index. SPEC.md has the markup, the rules and the failures.
 
-    backindex [--order word|letter] [--ranges chicago|minimal|full] [FILE]
+    backindex [--order word|letter] [--ranges chicago|minimal|full|two-digit] [FILE]
 
 Build it with `stet build -o tmp/backindex`, and then:
 
@@ -17,7 +17,14 @@ A locator may also be in the front matter, a figure, a table, a note or a main d
     $ printf 'tea | 40-50, *41-46*, 43t, 47f, 45n, 45nn12-4, xii-xiv\n' | tmp/backindex
     tea, xii–xiv, 40, *41–46*, 43t, 45n, 45nn12–14, 47–50, 47f
 
+`--ranges two-digit` gives a range's end as two digits, and such ends can be typed in any style:
+
+    $ printf 'tea | 45-8, 104-08, 200-204, 321-8, 1496-1500\n' | tmp/backindex --ranges two-digit
+    tea, 45–48, 104–08, 200–04, 321–28, 1496–500
+
 ## Limits to know
+- `two-digit` keeps more than two digits when a range runs into another hundred. 104 to 208 prints as
+  `104–208`, since `104–08` means 104 to 108.
 - Headings that only look alike are different entries, such as one with a no-break space and one with
   a plain space, or the two encodings of `é`.
 - A `see` can't go to a top-level entry whose first word is a lower-case `also`, since
@@ -59,7 +66,10 @@ returns. src/meaning.stet defines their words.
   and src/roman.stet.
 - For arabic pages and note numbers, each style keeps exactly the digits that R5 says, and they expand
   to exactly the range's end (P1). For `minimal`, no shorter suffix would (P2). A roman range prints
-  whole. See src/pages.stet.
+  whole. `two-digit` gives an end of 10 or more exactly two digits just when the range stays within
+  one hundred, such as 100 to 199. See src/pages.stet.
+- In any two styles, a locator prints the same apart from the digits after its dash (P11). See
+  src/locators.stet.
 - Merging locators of one kind gives ascending ones that share no page or note, and that cover exactly
   those that were given (P3). See src/merging.stet.
 - Given a list of steps, the cycle finder names an entry exactly when one or more of them lead from
@@ -81,6 +91,8 @@ standard output. See src/main.stet.
   each locator and how they combine, but not splitting the line. See src/places.tests.
 - Byte order marks at the start of lines never change the output or the failure (P7). The proofs show
   that the same lines are read, but don't compare two runs' output.
+- The style changes nothing else in the whole index (P11). The proofs cover each locator, but don't
+  compare two runs' output.
 - No input makes the program panic, so any input gives an index or a listed failure (P6). That
   includes a chain of 100,000 `see` steps, and inputs near the size limit, in test/large.sh.
 
