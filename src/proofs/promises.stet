@@ -66,7 +66,10 @@ proof fn arrangements_agree(a: [Locator], a_given: [Locator], b: [Locator], b_gi
   prove are_all_apart(a) and are_all_apart(b)
 
   // They have the same members, and R13 gives those only one order.
-  prove every locator in a { b.has(locator) } by { locator_is_in_both(a, b, locator) }
+  prove every locator in a { b.has(locator) } by {
+    locator_is_in_both(a, b, locator)  // The same reason serves in both directions.
+  }
+
   prove every locator in b { a.has(locator) } by { locator_is_in_both(b, a, locator) }
 
   same_members_sorted(a, b, (x, y) => prints_before(x, y))
