@@ -36,44 +36,44 @@ A locator may also be in the front matter, a figure, a table, a note or a main d
   Otherwise that line runs into the next file's first, and if it's a comment, hides it.
 
 ## What's proved
-The proofs hold for any input, on runs that don't panic or run out of memory. They take two functions
-at their word, and those are only tested: `parse_line`, which says what one line holds or that it's
-malformed, and `sort_form`, which says how a heading or a key sorts.
+The proofs hold for any input, on runs that don't panic or run out of memory. They rely on three jobs
+that are only tested: reading what one line says, or that it's malformed; working out how a heading
+or a key sorts; and turning a fault that was found into its message and exit code. Numbers such as R5
+and P8 are SPEC.md's rules and promises.
 
-**The whole index.** These are claims on `format` in src/index.stet, about the very text that it
-returns. src/meaning.stet defines their words.
+**The whole index.** These are proved of the index's very text, by the claims on `format` in
+src/index.stet. See also src/meaning.stet and src/promises.stet.
 - Every entry that the lines create prints exactly once, indented under its parent, and nothing else
-  prints. Siblings are in order of their sort forms, and then of their headings.
-- An entry shows exactly the places that its lines give it, in R13's order and with none twice (P8).
-  Locators that merely adjoin stay apart, and a range is split only by main pages.
-- A page's text shows as main exactly when one of the entry's lines marks it main (P9).
-- The order of an entry's locators, and repeating them, doesn't change which it shows. Given back, the
-  ones that it shows are shown again (P10). src/promises.stet derives these, and P8 and P9, from
-  `format`'s claim.
-- It shows exactly the targets that its lines give it, once each and in index order, after the right
-  `See` or `See also`. Every target is an entry, and no `see` steps lead in a circle.
-- The input is refused exactly when it has a malformed line, a conflict, an unknown target or a
-  circular entry. The first of those kinds is reported, with its lowest line, or with just the
-  circular entries in index order.
+  prints. Entries under the same parent are sorted by key, or else by heading, and ties go by heading.
+- An entry lists exactly the pages, figures, tables and notes that its lines give it, each once and in
+  R13's order (P8). Locators that merely adjoin stay apart, and a range is split only by main pages.
+- A page prints as a main discussion exactly when one of the entry's lines marks it so (P9).
+- Reordering or repeating an entry's locators doesn't change the ones that it prints. Nor does
+  replacing them with the ones that it prints (P10).
+- An entry lists exactly the targets that its lines give it, once each and in index order, after the
+  right `See` or `See also`. Every target is an entry, and following `See` never leads in a circle.
+- Input within the size limit is refused exactly when it has a malformed line, a conflict, an unknown
+  target or a circular entry. The fault that's found is the first of those kinds, with its lowest
+  line, or with just the circular entries in index order.
 - Formatting always comes to an end.
-- All of that goes by the lines without their leading byte order marks. Putting marks at the start of
-  a line changes neither what's read from any line nor its number. A file that's joined on after a
-  line ending has the same lines as it has alone.
+- Byte order marks at the start of a line change neither what's read from any line nor its number.
+  A file that's joined on after a line ending has the same lines as it has alone.
 
 **Its parts.**
-- A locator's text is accepted exactly when it has one of the spec's forms, and read as the places
-  that the form, R3 and R11 give. Every printed locator reads back as itself. See src/locators.stet
-  and src/roman.stet.
-- For arabic pages and note numbers, each style keeps exactly the digits that R5 says, and they expand
-  to exactly the range's end (P1). For `minimal`, no shorter suffix would (P2). A roman range prints
-  whole. `two-digit` gives an end of 10 or more exactly two digits just when the range stays within
-  one hundred, such as 100 to 199. See src/pages.stet.
+- A single locator is accepted exactly when it has one of the spec's forms, and is read as the spec
+  says. Every printed locator reads back as itself. Picking the locators out of a line is only tested.
+  See src/locators.stet and src/roman.stet.
+- In a range of arabic pages or of note numbers, each style keeps exactly the digits that R5 says, and
+  they expand to exactly the range's end (P1). For `minimal`, no fewer of the end's digits would (P2).
+  A roman range prints whole. See src/pages.stet.
+- `two-digit` prints two digits after the dash exactly when the range ends at 10 or more and stays
+  within one hundred, such as 100 to 199. See src/pages.stet.
 - In any two styles, a locator prints the same apart from the digits after its dash (P11). See
   src/locators.stet.
-- Merging locators of one kind gives ascending ones that share no page or note, and that cover exactly
-  those that were given (P3). See src/merging.stet.
-- Given a list of steps, the cycle finder names an entry exactly when one or more of them lead from
-  it back to it (P4). It always ends, and never panics. See src/cycles.stet.
+- Merged locators of one kind are in ascending order, share no page or note, and cover exactly what
+  was given (P3). See src/merging.stet.
+- Given a list of `see` steps, the cycle finder names an entry exactly when one or more of them lead
+  from it back to it (P4). It always ends, and never panics. See src/cycles.stet.
 
 **The command.** When it exits with 0, it has printed just the index of all the bytes that it read,
 with the options that it took from its arguments. When it exits with 1 to 4, it has printed nothing to
@@ -83,9 +83,9 @@ standard output. See src/main.stet.
 - What one line holds, or that it's malformed: the three forms, escapes, spacing, comments, and
   splitting a list of locators. That's compared with a plain reader, src/model_markup.tests, on every
   short arrangement of the marks, and with each byte put at each place in some sample lines.
-- That sort forms compare as R6 and R7 say.
+- That headings and keys sort as R6 and R7 say, in word order and in letter order.
 - What the arguments mean and their defaults, opening the right file, the size limit, and each
-  failure's message and exit code.
+  failure's message and exit code, including the line number or the entries that it prints.
 - Shuffling or repeating valid lines never changes the output (P5).
 - An entry's whole printed list, given back on a line, prints the same again (P10). The proofs cover
   each locator and how they combine, but not splitting the line. See src/places.tests.
