@@ -110,6 +110,30 @@ test "the examples of bad input" with scenarios {
   })
 }
 
+test "a loop that leads to no page is circular, by subentries or see also too" with scenarios {
+  with_tool(() => {
+    expect run_command("", "a > x | see b\nb > y | see a\nc | see a\nd | 1\n")
+      == refuses(4, "circular: a\ncircular: a: x\ncircular: b\ncircular: b: y")
+    expect run_command("", "a | see also b\nb | see a\nc | see d\nd | see c\nd > e | 3\n")
+      == refuses(4, "circular: a\ncircular: b\ncircular: c\ncircular: d")
+  })
+}
+
+test "a loop with a way out to a page is printed, unless it's all see" with scenarios {
+  input = """
+    tea > green | see tea
+    tea > black | 4f
+    a | see also b
+    b | see also a
+    b | see also tea > green
+
+    """
+  with_tool(() => {
+    expect run_command("", input)
+      == prints("a. See also b\nb. See also a; tea: green\ntea\n  black, 4f\n  green. See tea\n")
+  })
+}
+
 test "chapter files that begin with byte order marks can be joined" with scenarios {
   with_tool(() => {
     expect run_command("", "\u{feff}tea | 1\nzoo | 3\n\u{feff}tea | 2\n")
