@@ -12,7 +12,8 @@ differs, as `minimal` does: `104–208`, `198–202`, `1496–500`. R5 says so. 
 1. A reader who expands a printed range gets the pages or notes that the indexer meant.
 2. Every place that an entry's lines give is listed for it exactly once, and no other place is. A place
    is a page's text, its figure, its table, its unnumbered note or one of its numbered notes.
-3. No reader is sent in a circle by `see`, and no entry is called circular unless it is.
+3. No reader is sent in a circle by `see` alone, and an entry is called circular exactly when one of
+   R10's two rules says so.
 4. No reader is sent to an entry that isn't in the index.
 5. The order of the lines, and repeating them, never changes the index, whatever they begin with.
 6. Any input gives either the whole index, or one listed failure and no output. Only `unwritable` may
@@ -23,6 +24,7 @@ differs, as `minimal` does: `104–208`, `198–202`, `1496–500`. R5 says so. 
 9. An entry's printed locators, given back as its locators, mean the same places and print the same
    again.
 10. The choice of style changes nothing but the digits after a range's dash.
+11. From every entry of a printed index, a reader can reach a page by subentries and cross-references.
 
 ## Other rules that a user would notice
 - Any argument that starts with `-`, apart from `-` and the two options, is an unknown option. That

@@ -74,6 +74,9 @@ pub fn format(input: [u8], options: Options) -> Text {
     names.size > 0 and meaning.names_circular_entries(lines, names, options.order)
   }
 
+  // **Rule 11.** Wherever a reader starts, there's a page to be found.
+  claim if succeeds { meaning.every_entry_leads_to_a_page(lines) }
+
   // **P6.** No input keeps it going forever.
   claim terminates
 

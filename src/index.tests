@@ -67,8 +67,9 @@ test "a heading may hold the marks that join targets, and prints as written" {
   expect index_of("a | see x; y\nx; y | 1") == "a. See x; y\nx; y, 1\n"
 }
 
-test "see also is never a step" {
-  expect index_of("a | see b\nb | see also a") == "a. See b\nb. See also a\n"
+test "a loop through see also is circular only if it leads to no page" {
+  expect index_of("a | see b\nb | see also a\nb | 1") == "a. See b\nb, 1. See also a\n"
+  expect index_of("a | see b\nb | see also a") fails Problem.circular(["a", "b"])
 }
 
 test "lines are numbered from 1, counting all of them" {

@@ -309,6 +309,26 @@ test "the whole result matches the model's" (seed: u64, count: LineCount, option
   })
 }
 
+// Few entries and few pages, so that loops of every kind meet, with and without a way out.
+const few_entries: List<Text> = ["a", "a>x", "a>x>y", "a>z", "b", "b>x", "c"]
+
+test "P13: just the model's entries are circular, among a few that refer to one another" (seed: u64)
+    with scenarios {
+  var rng = random.new(seed), lines = List<Text>()
+  for entry in few_entries {
+    kind = rng.choice(["see", "see", "see also"]) else panic("there are kinds")
+    targets = few_entries.filter(target => rng.chance(0.15) and (kind == "see" or target != entry))
+    lines.extend(targets.map(target => "{entry} | {kind} {target}"))
+    if (kind == "see also" or targets.is_empty()) and rng.chance(0.3) { lines.push("{entry} | 1") }
+    if not lines.any(line => line.starts_with(entry)) and rng.chance(0.9) {
+      lines.push("{entry} > end | see {rng.choice(few_entries) else panic("there are entries")}")
+    }
+  }
+
+  rng.shuffle(edit lines)
+  with_tool(() => check_against_model(lines.join("\n"), model.Options {}))
+}
+
 // Each copy of a line is written in a way of its own, so this tries R1 and R3 as well.
 test "P5: shuffling or repeating valid lines never changes the output" (
   seed: u64,

@@ -228,27 +228,58 @@ pub spec fn key_for(lines: [Line?], entry: [Text]) -> Text? {
 
 // ## Circular entries
 
-// R10: whether exactly `count` lines with `see` lead from one entry to the other.
-pub spec fn leads_in(lines: [Line?], count: Int, from: [Text], to: [Text]) -> Bool {
+// The steps that a reader may take: just `see`, or any that goes to a subentry or a target.
+pub type Route = see_only | any_step
+
+// Where the line lets a reader go from the entry, in one step.
+pub spec fn step_from(line: Line?, route: Route, entry: [Text]) -> [Text]? {
+  path = entry_of(line)
+  if path == entry and kind_of(line) is some(kind) and (kind == :see or route == :any_step) {
+    target_of(line)
+  } else if route == :any_step and 0 < entry.size < path.size and entry.is_prefix_of(path) {
+    path[..entry.size + 1]
+  } else {
+    none
+  }
+}
+
+// Whether exactly `count` steps lead from one entry to the other.
+pub spec fn leads_in(lines: [Line?], route: Route, count: Int, from: [Text], to: [Text]) -> Bool {
   decreases count
 
   if count <= 0 { return from == to }
   any line in lines {
-    entry_of(line) == from
-      and kind_of(line) == :see
-      and leads_in(lines, count - 1, target_of(line), to)
+    step_from(line, route, from) is some(next) and leads_in(lines, route, count - 1, next, to)
   }
 }
 
-pub spec fn is_circular(lines: [Line?], entry: [Text]) -> Bool {
+pub spec fn leads_back(lines: [Line?], route: Route, entry: [Text]) -> Bool {
   any walk: Walk {
-    walk.steps >= 1 and leads_in(lines, walk.steps, entry, entry)
+    walk.steps >= 1 and leads_in(lines, route, walk.steps, entry, entry)
   }
+}
+
+pub spec fn leads_to_a_page(lines: [Line?], entry: [Text]) -> Bool {
+  any line in lines {
+    locators_of(line).size > 0 and any walk: Walk {
+      walk.steps >= 0 and leads_in(lines, :any_step, walk.steps, entry, entry_of(line))
+    }
+  }
+}
+
+// R10's two rules.
+pub spec fn is_circular(lines: [Line?], entry: [Text]) -> Bool {
+  leads_back(lines, :see_only, entry)
+    or (not leads_to_a_page(lines, entry) and leads_back(lines, :any_step, entry))
 }
 
 pub spec fn has_circular_entry(lines: [Line?]) -> Bool {
-  any line in lines {
-    is_entry(lines, entry_of(line)) and is_circular(lines, entry_of(line))
+  any entry: List<Text> { is_entry(lines, entry) and is_circular(lines, entry) }
+}
+
+pub spec fn every_entry_leads_to_a_page(lines: [Line?]) -> Bool {
+  every entry: List<Text> {
+    if is_entry(lines, entry) { leads_to_a_page(lines, entry) }
   }
 }
 

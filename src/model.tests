@@ -15,6 +15,8 @@ pub type Outcome =
 // An entry's headings.
 type Entry = List<Text>
 
+data Step { from: Entry, to: Entry }
+
 pub fn run(input: [u8], options: Options) -> Outcome {
   var lines = List<Line>(), numbers = List<Int>()
   parts = input.split('\n').list()
@@ -52,7 +54,7 @@ pub fn outcome(lines: [Line], options: Options) -> Outcome {
     }
   }
 
-  circular = entries.filter(entry => is_circular(lines, entry))
+  circular = circular_entries(lines, entries)
   if circular.size > 0 { return :circular(circular.map(entry => entry.join(": "))) }
 
   :printed(entries.map(entry => entry_line(entry, lines, entries, options.ranges)).join(""))
@@ -118,11 +120,43 @@ fn sort_path(
   })
 }
 
-fn is_circular(lines: [Line], entry: Entry) -> Bool {
+// R10: an entry leads to a page if it has locators, or one of its subentries or targets leads to
+// one.
+fn leading_to_pages(lines: [Line], steps: [Step]) -> List<Entry> {
+  var leading = lines.filter(line => line.content is :pages(_)).map(line => entry_of(line))
+  while steps.first_where(step => leading.has(step.to) and not leading.has(step.from))
+      is some(step) {
+    leading.push(step.from)
+  }
+
+  leading
+}
+
+fn circular_entries(lines: [Line], entries: [Entry]) -> List<Entry> {
+  var steps = List<Step>(), see_steps = List<Step>()
+  for entry in entries {
+    if entry.size > 1 {
+      steps.push(Step { from: copy entry[..entry.size - 1], to: entry })
+    }
+  }
+
+  for line in lines {
+    step = Step { from: entry_of(line), to: target_of(line) else continue }
+    steps.push(step)
+    if line.content is :see(_) { see_steps.push(step) }
+  }
+
+  leading = leading_to_pages(lines, steps)
+  entries.filter(
+    entry => leads_back(see_steps, entry) or (not leading.has(entry) and leads_back(steps, entry))
+  )
+}
+
+fn leads_back(steps: [Step], entry: Entry) -> Bool {
   var reached = List<Entry>(), from = copy entry, followed = 0
   loop {
-    for line in lines {
-      if line.content is :see(target) and entry_of(line) == from { reached.push_unique(target) }
+    for step in steps {
+      if step.from == from { reached.push_unique(step.to) }
     }
 
     from = reached.get(followed) else return reached.has(entry)

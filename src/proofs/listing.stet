@@ -106,13 +106,13 @@ proof fn walks_agree(
   require 0 <= from < paths.size, 0 <= to < paths.size
   decreases count
   claim cycles.leads_in(steps, count, from, to)
-    == meaning.leads_in(lines, count, paths[from], paths[to])
+    == meaning.leads_in(lines, :see_only, count, paths[from], paths[to])
 
   if count > 0 {
     prove every step in steps {
       0 <= step.to < paths.size
         and cycles.leads_in(steps, count - 1, step.to, to)
-          == meaning.leads_in(lines, count - 1, paths[step.to], paths[to])
+          == meaning.leads_in(lines, :see_only, count - 1, paths[step.to], paths[to])
     } by {
       walks_agree(lines, paths, steps, count - 1, step.to, to)
     }
@@ -128,7 +128,7 @@ proof fn circular_by_steps(index: Index, steps: [cycles.Step], entry: EntryId) {
   path = index.outline.paths[entry]
   prove every walk: cycles.Walk {
     cycles.leads_in(steps, walk.steps, entry, entry)
-      == meaning.leads_in(index.lines, walk.steps, path, path)
+      == meaning.leads_in(index.lines, :see_only, walk.steps, path, path)
   } by {
     walks_agree(index.lines, index.outline.paths, steps, walk.steps, entry, entry)
   }
