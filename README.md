@@ -52,9 +52,11 @@ src/index.stet. See also src/meaning.stet and src/promises.stet.
   replacing them with the ones that it prints (P10).
 - An entry lists exactly the targets that its lines give it, once each and in index order, after the
   right `See` or `See also`. Every target is an entry, and following `See` never leads in a circle.
+- From every entry, a reader can reach a page by subentries and cross-references (P12).
 - Input within the size limit is refused exactly when it has a malformed line, a conflict, an unknown
   target or a circular entry. The fault that's found is the first of those kinds, with its lowest
-  line, or with just the circular entries in index order.
+  line, or with just the circular entries in index order. Those are the entries on a loop of `see`
+  steps, and those on a loop of subentries and targets that leads to no page (P13).
 - Formatting always comes to an end.
 - Byte order marks at the start of a line change neither what's read from any line nor its number.
   A file that's joined on after a line ending has the same lines as it has alone.
@@ -72,8 +74,8 @@ src/index.stet. See also src/meaning.stet and src/promises.stet.
   src/locators.stet.
 - Merged locators of one kind are in ascending order, share no page or note, and cover exactly what
   was given (P3). See src/merging.stet.
-- Given a list of `see` steps, the cycle finder names an entry exactly when one or more of them lead
-  from it back to it (P4). It always ends, and never panics. See src/cycles.stet.
+- Given a list of steps, the cycle finder names an entry exactly when one or more of them lead from
+  it back to it (P4). It always ends, and never panics. See src/cycles.stet.
 
 **The command.** When it exits with 0, it has printed just the index of all the bytes that it read,
 with the options that it took from its arguments. When it exits with 1 to 4, it has printed nothing to

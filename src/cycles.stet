@@ -1,8 +1,8 @@
-// Finds the entries that `see` steps lead back to (R10).
+// Finds the entries that some steps lead back to (P4).
 //
-// An entry may have several `see` targets, so the steps form a general directed graph. A step is
-// part of a cycle exactly when both of its ends are in the same strongly connected component. The
-// components come from Gabow's path-based search, which takes linear time and doesn't recurse.
+// An entry may have several steps, so they form a general directed graph. A step is part of a cycle
+// exactly when both of its ends are in the same strongly connected component. The components come
+// from Gabow's path-based search, which takes linear time and doesn't recurse.
 part proofs/cycles
 
 pub data Step { from: Int, to: Int }

@@ -4,11 +4,12 @@ part proofs/index, proofs/listing, proofs/printing
 import ./collation { Order }
 import ./cycles
 import ./markup { Line, ReferenceKind }
-import ./meaning
+import ./meaning { Route }
 import ./merging
 import ./outline { EntryId, Outline }
 import ./pages { RangeStyle }
 import ./locators { Locator }
+import ./routes
 
 const byte_order_mark: Str = "\u{feff}"
 
@@ -258,14 +259,11 @@ fn Index.circular_names(self, entries: [EntryId]) -> List<Text> {
   spec expected = @paths_of(entries).filter(path => meaning.is_circular(@lines, path))
   claim result.size == expected.size
     and every at, name in result { name == meaning.name_of(expected[at]) }
+  claim meaning.has_circular_entry(@lines) or meaning.every_entry_leads_to_a_page(@lines)
 
-  steps = @see_steps()
-  circular = cycles.circular_entries(steps)
+  circular = @circular_entries()
   if circular.is_empty() {
-    prove every entry in entries { not meaning.is_circular(@lines, @outline.paths[entry]) } by {
-      circular_by_steps(self, steps, entry)
-    }
-
+    prove every entry in entries { not meaning.is_circular(@lines, @outline.paths[entry]) }
     return []
   }
 
@@ -276,23 +274,65 @@ fn Index.circular_names(self, entries: [EntryId]) -> List<Text> {
     invariant names.size == so_far.size
       and every i, name in names { name == meaning.name_of(so_far[i]) }
 
-    proof circular_by_steps(self, steps, entry)
     if circular.has(entry) { names.push(@outline.full_name(entry)) }
   }
 
   names
 }
 
-fn Index.see_steps(self) -> List<cycles.Step> {
-  claim @has_steps(result)
+fn Index.circular_entries(self) -> Set<Int> {
+  proved require @is_resolved()
+  claim every entry, path in @outline.paths {
+    result.has(entry) == meaning.is_circular(@lines, path)
+  }
+
+  claim meaning.has_circular_entry(@lines) or meaning.every_entry_leads_to_a_page(@lines)
+
+  with_pages = @entries_with_pages()
+  steps = @steps(:any_step)
+  see_steps = @steps(:see_only)
+  proof pages_stand_for_lines(self, with_pages)
+  proof steps_stand_for_lines(self, :any_step, steps)
+  proof steps_stand_for_lines(self, :see_only, see_steps)
+  prove every entry, path in @outline.paths {
+    routes.reaches_any(steps, entry, with_pages) == meaning.leads_to_a_page(@lines, path)
+      and cycles.is_circular(steps, entry) == meaning.leads_back(@lines, :any_step, path)
+      and cycles.is_circular(see_steps, entry) == meaning.leads_back(@lines, :see_only, path)
+  } by {
+    pages_agree(self, steps, with_pages, entry)
+    loops_agree(self, :any_step, steps, entry)
+    loops_agree(self, :see_only, see_steps, entry)
+  }
+
+  proof entries_lead_to_pages(self, steps, with_pages)
+  routes.circular_entries(@outline.size(), with_pages, steps, see_steps)
+}
+
+fn Index.entries_with_pages(self) -> List<Int> {
+  claim @has_pages_at(result)
+
+  var entries = List<Int>()
+  for entry, details in @details {
+    invariant every other: Int {
+      entries.has(other) == (@has_pages(other) and not _rest.has(EntryId(other)))
+    }
+
+    if not details.locators.is_empty() { entries.push(entry) }
+  }
+
+  entries
+}
+
+fn Index.steps(self, route: Route) -> List<cycles.Step> {
+  claim @has_steps(route, result)
 
   var steps = List<cycles.Step>()
   for from, details in @details {
     invariant every step: cycles.Step {
-      steps.has(step) == (@is_step(step.from, step.to) and not _rest.has(EntryId(step.from)))
+      steps.has(step) == (@is_reference(route, step) and not _rest.has(EntryId(step.from)))
     }
 
-    if details.reference_kind != :see { continue }
+    if route == :see_only and details.reference_kind != :see { continue }
     spec before = steps
     for at, to in details.targets {
       invariant every step: cycles.Step {
@@ -303,6 +343,15 @@ fn Index.see_steps(self) -> List<cycles.Step> {
 
       steps.push(cycles.Step { from, to })
     }
+  }
+
+  if route == :see_only { return steps }
+  for to in 0..@outline.size() {
+    invariant every step: cycles.Step {
+      steps.has(step) == (@is_reference(route, step) or (@is_to_subentry(step) and step.to < to))
+    }
+
+    if @outline.parent(to) is some(from) { steps.push(cycles.Step { from, to }) }
   }
 
   steps

@@ -38,8 +38,8 @@ test "targets print once each, in the order of their lines in the index" {
 }
 
 test "the period before a reference is left out only if the line ends in one" {
-  expect index_of("Jr. | see a\nSr. | 1\nSr. | see also a\na | see also Jr.")
-    == "a. See also Jr.\nJr. See a\nSr., 1. See also a\n"
+  expect index_of("Jr. | see a\nSr. | 1\nSr. | see also a\na | see also Jr.\na | see also Sr.")
+    == "a. See also Jr.; Sr.\nJr. See a\nSr., 1. See also a\n"
 }
 
 test "an entry with see may have subentries, and chains print as written" {

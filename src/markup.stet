@@ -12,7 +12,8 @@ pub table ReferenceKind | label: Str {
   see_also              | "See also"
 }
 
-pub type Content = locators(List<Locator>) | reference(ReferenceKind, target: List<Text>)
+pub type Locators = List<Locator> where it.size > 0
+pub type Content = locators(Locators) | reference(ReferenceKind, target: List<Text>)
 pub data Line { path: List<Level>, content: Content }
 pub data Malformed {}
 
@@ -43,7 +44,7 @@ fn parse_content(text: Str) -> Content {
   }
 }
 
-fn parse_locators(text: Str) -> List<Locator> {
+fn parse_locators(text: Str) -> Locators {
   text.split(',').map(part => locators.parse(part.trim_chars(blanks)) else fail Malformed {})
 }
 

@@ -101,7 +101,17 @@ pub fn Outline.heading(self, entry: EntryId) -> Str {
   @places.key_at(entry).heading
 }
 
-fn Outline.parent(self, entry: EntryId) -> EntryId? { @places.key_at(entry).parent }
+pub fn Outline.size(self) -> Size {
+  claim result == @paths.size
+
+  @places.size
+}
+
+pub fn Outline.parent(self, entry: EntryId) -> EntryId? {
+  claim @has(result) and @path(result) == parent_path(@path(entry))
+
+  @places.key_at(entry).parent
+}
 
 // The number of levels above the entry.
 pub fn Outline.depth(self, entry: EntryId) -> Int {

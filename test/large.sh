@@ -22,6 +22,25 @@ code=0
 [ "$code" = 4 ]
 awk 'BEGIN { for (i = 0; i <= 465000; i++) printf "circular: %06d\n", i }' | cmp - err
 
+# A chain that fills the input, by subentries and `see also`. Its one page is at the far end.
+awk 'BEGIN { for (i = 0; i < 500000; i++) printf "%06d>a>b>c|see also %06d\n", i, i + 1 }' > chain
+{ cat chain; echo '500000|1'; } | "$PROGRAM" > out
+awk 'BEGIN {
+  for (i = 0; i < 500000; i++) printf "%06d\n  a\n    b\n      c. See also %06d\n", i, i + 1
+  print "500000, 1"
+}' | cmp - out
+
+# With no page, and its end leading back to its middle, just the second half is circular.
+code=0
+{ cat chain; echo '500000|see 250000'; } | "$PROGRAM" > out 2> err || code=$?
+[ "$code" = 4 ]
+[ ! -s out ]
+awk 'BEGIN {
+  for (i = 250000; i < 500000; i++)
+    printf "circular: %06d\ncircular: %06d: a\ncircular: %06d: a: b\ncircular: %06d: a: b: c\n", i, i, i, i
+  print "circular: 500000"
+}' | cmp - err
+
 # Over five million entries, six levels deep and in descending order.
 awk 'BEGIN { for (i = 882999; i >= 0; i--) printf "%06d>a>b>c>d>e|1\n", i }' | "$PROGRAM" > out
 awk 'BEGIN {

@@ -4,7 +4,7 @@ part of cycles
 // ## Walks
 
 // Whether zero or more steps lead from one entry to the other.
-spec fn reaches(steps: [Step], from: Int, to: Int) -> Bool {
+pub spec fn reaches(steps: [Step], from: Int, to: Int) -> Bool {
   opaque
 
   any walk: Walk { walk.steps >= 0 and leads_in(steps, walk.steps, from, to) }
@@ -15,9 +15,9 @@ proof fn walk_reaches(steps: [Step], walk: Walk, from: Int, to: Int) {
   claim reaches(steps, from, to)
 }
 
-proof fn reaches_itself(steps: [Step], entry: Int) { claim reaches(steps, entry, entry) }
+pub proof fn reaches_itself(steps: [Step], entry: Int) { claim reaches(steps, entry, entry) }
 
-proof fn step_reaches(steps: [Step], step: Step) {
+pub proof fn step_reaches(steps: [Step], step: Step) {
   require steps.has(step)
   claim reaches(steps, step.from, step.to)
 
@@ -39,7 +39,7 @@ proof fn walks_join(steps: [Step], first: Int, second: Int, from: Int, via: Int,
   }
 }
 
-proof fn reaches_through(steps: [Step], from: Int, via: Int, to: Int) {
+pub proof fn reaches_through(steps: [Step], from: Int, via: Int, to: Int) {
   claim if reaches(steps, from, via) and reaches(steps, via, to) { reaches(steps, from, to) }
 
   prove every first: Walk {
@@ -101,7 +101,7 @@ proof fn walk_never_ascends(
   }
 }
 
-proof fn walk_is_circular(steps: [Step], walk: Walk, entry: Int) {
+pub proof fn walk_is_circular(steps: [Step], walk: Walk, entry: Int) {
   require walk.steps >= 1, leads_in(steps, walk.steps, entry, entry)
   claim is_circular(steps, entry)
 }

@@ -39,98 +39,263 @@ proof fn entries_are_in_index_order(index: Index, entries: [EntryId], order: Ord
 
 // ## Circular entries
 
-// There's a step for each target of each entry that has `see`, and no other.
-spec fn Index.has_steps(self, steps: [cycles.Step]) -> Bool {
-  every step: cycles.Step { steps.has(step) == @is_step(step.from, step.to) }
+// These are all the steps that the route allows, and no others.
+spec fn Index.has_steps(self, route: Route, steps: [cycles.Step]) -> Bool {
+  every step: cycles.Step {
+    steps.has(step)
+      == (@is_reference(route, step) or (route == :any_step and @is_to_subentry(step)))
+  }
 }
 
-spec fn Index.is_step(self, from: Int, to: Int) -> Bool {
-  EntryId.of(from) is some(entry)
-    and EntryId.of(to) is some(target)
+spec fn Index.is_reference(self, route: Route, step: cycles.Step) -> Bool {
+  EntryId.of(step.from) is some(entry)
+    and EntryId.of(step.to) is some(target)
     and @details.get(entry) is some(details)
-    and details.reference_kind == :see
+    and (route == :any_step or details.reference_kind == :see)
     and details.targets.has(target)
 }
 
-// A step stands for a line with `see`, and each such line has a step.
-spec fn are_steps_of(lines: [Line?], paths: [List<Text>], steps: [cycles.Step]) -> Bool {
-  (every step in steps {
-    any line in lines { is_step_of(line, paths, step) }
-  })
+spec fn Index.is_to_subentry(self, step: cycles.Step) -> Bool {
+  0 <= step.from < @outline.paths.size
+    and 0 <= step.to < @outline.paths.size
+    and @outline.paths[step.from] == meaning.parent_path(@outline.paths[step.to])
+}
+
+spec fn Index.has_pages_at(self, entries: [Int]) -> Bool {
+  every entry: Int { entries.has(entry) == @has_pages(entry) }
+}
+
+spec fn Index.has_pages(self, entry: Int) -> Bool {
+  EntryId.of(entry) is some(id) and @details.get(id) is some(details) and details.locators.size > 0
+}
+
+// A step stands for one that a line gives, and each that a line gives has a step.
+spec fn are_steps_of(
+  lines: [Line?],
+  route: Route,
+  paths: [List<Text>],
+  steps: [cycles.Step],
+) -> Bool {
+  routes.are_within(steps, paths.size)
+    and (every step in steps {
+      any line in lines {
+        meaning.step_from(line, route, paths[step.from]) == paths[step.to]
+      }
+    })
     and every line in lines {
-      meaning.kind_of(line) != :see or any step in steps { is_step_of(line, paths, step) }
+      every from, path in paths {
+        if meaning.step_from(line, route, path) is some(next) {
+          any step in steps { step.from == from and paths[step.to] == next }
+        }
+      }
     }
 }
 
-spec fn is_step_of(line: Line?, paths: [List<Text>], step: cycles.Step) -> Bool {
-  meaning.kind_of(line) == :see
-    and 0 <= step.from < paths.size
-    and paths[step.from] == meaning.entry_of(line)
-    and 0 <= step.to < paths.size
-    and paths[step.to] == meaning.target_of(line)
-}
+proof fn step_has_a_line(index: Index, route: Route, steps: [cycles.Step], step: cycles.Step) {
+  spec paths = index.outline.paths
 
-proof fn steps_stand_for_lines(index: Index, steps: [cycles.Step]) {
-  require index.is_resolved(), index.has_steps(steps)
-  claim are_steps_of(index.lines, index.outline.paths, steps)
+  require index.is_resolved(), index.has_steps(route, steps), steps.has(step)
 
-  paths = index.outline.paths
-  prove every step in steps {
-    any line in index.lines { is_step_of(line, paths, step) }
-  } by {
-    prove index.is_step(step.from, step.to)
+  claim 0 <= step.from < paths.size and 0 <= step.to < paths.size
+  claim any line in index.lines {
+    meaning.step_from(line, route, paths[step.from]) == paths[step.to]
   }
 
-  prove every line in index.lines {
-    if meaning.kind_of(line) == :see {
-      any step in steps { is_step_of(line, paths, step) }
-    }
-  } by {
-    entry_has_path(index.outline, index.lines, meaning.target_of(line))
-    if paths.find_where(path => path == meaning.entry_of(line)) is some(from)
-        and paths.find_where(path => path == meaning.target_of(line)) is some(to) {
+  if index.is_reference(route, step) {
+    prove meaning.refers_to(index.lines, paths[step.from], paths[step.to])
+  } else {
+    prove meaning.is_entry(index.lines, paths[step.to]) and paths[step.from].size > 0
+  }
+}
+
+proof fn line_has_a_step(index: Index, route: Route, steps: [cycles.Step], line: Line?, from: Int) {
+  spec paths = index.outline.paths
+
+  require index.is_resolved(), index.has_steps(route, steps), index.lines.has(line)
+  require 0 <= from < paths.size
+
+  claim if meaning.step_from(line, route, paths[from]) is some(next) {
+    any step in steps { step.from == from and paths[step.to] == next }
+  }
+
+  if meaning.step_from(line, route, paths[from]) is some(next) {
+    entry_has_path(index.outline, index.lines, next)
+    prove paths.has(next)
+    if paths.find_where(path => path == next) is some(to) {
       prove steps.has(cycles.Step { from, to })
     }
   }
 }
 
+proof fn steps_stand_for_lines(index: Index, route: Route, steps: [cycles.Step]) {
+  require index.is_resolved(), index.has_steps(route, steps)
+  claim are_steps_of(index.lines, route, index.outline.paths, steps)
+
+  paths = index.outline.paths
+  prove every step in steps {
+    0 <= step.from < paths.size and 0 <= step.to < paths.size and any line in index.lines {
+      meaning.step_from(line, route, paths[step.from]) == paths[step.to]
+    }
+  } by {
+    step_has_a_line(index, route, steps, step)
+  }
+
+  prove every line in index.lines {
+    every from, path in paths {
+      if meaning.step_from(line, route, path) is some(next) {
+        any step in steps { step.from == from and paths[step.to] == next }
+      }
+    }
+  } by {
+    line_has_a_step(index, route, steps, line, from)
+  }
+}
+
 proof fn walks_agree(
   lines: [Line?],
+  route: Route,
   paths: [List<Text>],
   steps: [cycles.Step],
   count: Int,
   from: Int,
   to: Int,
 ) {
-  require are_steps_of(lines, paths, steps), paths.all_distinct(path => path)
+  require are_steps_of(lines, route, paths, steps), paths.all_distinct(path => path)
   require 0 <= from < paths.size, 0 <= to < paths.size
   decreases count
   claim cycles.leads_in(steps, count, from, to)
-    == meaning.leads_in(lines, :see_only, count, paths[from], paths[to])
+    == meaning.leads_in(lines, route, count, paths[from], paths[to])
 
   if count > 0 {
     prove every step in steps {
-      0 <= step.to < paths.size
-        and cycles.leads_in(steps, count - 1, step.to, to)
-          == meaning.leads_in(lines, :see_only, count - 1, paths[step.to], paths[to])
+      cycles.leads_in(steps, count - 1, step.to, to)
+        == meaning.leads_in(lines, route, count - 1, paths[step.to], paths[to])
     } by {
-      walks_agree(lines, paths, steps, count - 1, step.to, to)
+      walks_agree(lines, route, paths, steps, count - 1, step.to, to)
     }
   }
 }
 
-proof fn circular_by_steps(index: Index, steps: [cycles.Step], entry: EntryId) {
-  require index.is_resolved(), index.has_steps(steps), index.outline.has(entry)
-  claim cycles.is_circular(steps, entry)
-    == meaning.is_circular(index.lines, index.outline.paths[entry])
+proof fn loops_agree(index: Index, route: Route, steps: [cycles.Step], entry: Int) {
+  spec paths = index.outline.paths
 
-  steps_stand_for_lines(index, steps)
-  path = index.outline.paths[entry]
+  require are_steps_of(index.lines, route, paths, steps), 0 <= entry < paths.size
+
+  claim cycles.is_circular(steps, entry) == meaning.leads_back(index.lines, route, paths[entry])
+
   prove every walk: cycles.Walk {
     cycles.leads_in(steps, walk.steps, entry, entry)
-      == meaning.leads_in(index.lines, :see_only, walk.steps, path, path)
+      == meaning.leads_in(index.lines, route, walk.steps, paths[entry], paths[entry])
   } by {
-    walks_agree(index.lines, index.outline.paths, steps, walk.steps, entry, entry)
+    walks_agree(index.lines, route, paths, steps, walk.steps, entry, entry)
+  }
+}
+
+// The entries with pages are just those of the lines with locators.
+spec fn are_pages_of(lines: [Line?], paths: [List<Text>], with_pages: [Int]) -> Bool {
+  (every entry in with_pages {
+    0 <= entry < paths.size and any line in lines {
+      meaning.locators_of(line).size > 0 and meaning.entry_of(line) == paths[entry]
+    }
+  })
+    and every line in lines {
+      meaning.locators_of(line).size == 0
+        or any entry in with_pages { paths[entry] == meaning.entry_of(line) }
+    }
+}
+
+proof fn locators_come_from_a_line(lines: [Line?], entry: [Text]) {
+  claim (meaning.locators_for(lines, entry).size > 0) == any line in lines {
+    meaning.locators_of(line).size > 0 and meaning.entry_of(line) == entry
+  }
+}
+
+proof fn pages_stand_for_lines(index: Index, with_pages: [Int]) {
+  spec paths = index.outline.paths
+
+  require index.stands_for_lines(), index.has_pages_at(with_pages)
+
+  claim are_pages_of(index.lines, paths, with_pages)
+
+  prove every entry, path in paths {
+    with_pages.has(entry) == any line in index.lines {
+      meaning.locators_of(line).size > 0 and meaning.entry_of(line) == path
+    }
+  } by {
+    locators_come_from_a_line(index.lines, path)
+  }
+}
+
+proof fn pages_agree(index: Index, steps: [cycles.Step], with_pages: [Int], entry: Int) {
+  spec paths = index.outline.paths
+
+  require are_steps_of(index.lines, :any_step, paths, steps), 0 <= entry < paths.size
+  require are_pages_of(index.lines, paths, with_pages)
+
+  claim routes.reaches_any(steps, entry, with_pages)
+    == meaning.leads_to_a_page(index.lines, paths[entry])
+
+  prove every goal in with_pages {
+    every walk: cycles.Walk {
+      cycles.leads_in(steps, walk.steps, entry, goal)
+        == meaning.leads_in(index.lines, :any_step, walk.steps, paths[entry], paths[goal])
+    }
+  } by {
+    walks_agree(index.lines, :any_step, paths, steps, walk.steps, entry, goal)
+  }
+}
+
+// The line that creates an entry gives it pages, a target or a subentry.
+proof fn entry_has_a_way_on(index: Index, steps: [cycles.Step], with_pages: [Int], entry: Int) {
+  spec paths = index.outline.paths
+
+  require has_entries(paths, index.lines), 0 <= entry < paths.size
+  require are_steps_of(index.lines, :any_step, paths, steps),
+    are_pages_of(index.lines, paths, with_pages)
+
+  claim with_pages.has(entry) or any step in steps { step.from == entry }
+
+  if index.lines.first_where(line => paths[entry].is_prefix_of(meaning.entry_of(line)))
+      is some(line) {
+    prove meaning.step_from(line, :any_step, paths[entry]) is not none
+      or (meaning.locators_of(line).size > 0 and meaning.entry_of(line) == paths[entry])
+  }
+}
+
+proof fn entries_lead_to_pages(index: Index, steps: [cycles.Step], with_pages: [Int]) {
+  spec paths = index.outline.paths
+
+  require has_entries(paths, index.lines)
+  require are_steps_of(index.lines, :any_step, paths, steps),
+    are_pages_of(index.lines, paths, with_pages)
+
+  claim meaning.has_circular_entry(index.lines) or meaning.every_entry_leads_to_a_page(index.lines)
+
+  if not meaning.has_circular_entry(index.lines) {
+    prove every entry in 0..paths.size {
+      with_pages.has(entry) or any step in steps { step.from == entry }
+    } by {
+      entry_has_a_way_on(index, steps, with_pages, entry)
+    }
+
+    prove every entry in 0..paths.size {
+      routes.reaches_any(steps, entry, with_pages) or not cycles.is_circular(steps, entry)
+    } by {
+      prove not meaning.is_circular(index.lines, paths[entry])
+      pages_agree(index, steps, with_pages, entry)
+      loops_agree(index, :any_step, steps, entry)
+    }
+
+    prove every entry, path in paths { meaning.leads_to_a_page(index.lines, path) } by {
+      routes.page_is_reached(steps, with_pages, paths.size, entry)
+      pages_agree(index, steps, with_pages, entry)
+    }
+
+    prove every path: List<Text> {
+      if meaning.is_entry(index.lines, path) { paths.has(path) }
+    } by {
+      entry_has_path(index.outline, index.lines, path)
+    }
   }
 }
 
@@ -140,4 +305,11 @@ proof fn circular_entry_is_listed(lines: [Line?], entries: [List<Text>]) {
   claim not meaning.has_circular_entry(lines)
 
   prove every entry in entries { not meaning.is_circular(lines, entry) }
+  prove every path: List<Text> {
+    if meaning.is_entry(lines, path) { entries.has(path) }
+  } by {
+    if lines.first_where(line => path.is_prefix_of(meaning.entry_of(line))) is some(line) {
+      prove entries.has(meaning.entry_of(line)[..path.size])
+    }
+  }
 }

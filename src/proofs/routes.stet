@@ -1,0 +1,179 @@
+// Why the searches in routes.stet are right.
+part of routes
+
+// ## Leading to a page
+
+proof fn goal_or_step_reaches(steps: [Step], goals: [Int], entry: Int) {
+  claim if goals.has(entry) { reaches_any(steps, entry, goals) }
+  claim every step in steps {
+    if step.from == entry and reaches_any(steps, step.to, goals) {
+      reaches_any(steps, entry, goals)
+    }
+  }
+
+  cycles.reaches_itself(steps, entry)
+  prove every step in steps {
+    every goal in goals {
+      if step.from == entry and reaches(steps, step.to, goal) { reaches(steps, entry, goal) }
+    }
+  } by {
+    cycles.step_reaches(steps, step)
+    cycles.reaches_through(steps, entry, step.to, goal)
+  }
+}
+
+proof fn marks_spread_back(steps: [Step], marks: [Bool], count: Int, from: Int, to: Int) {
+  require are_within(steps, marks.size)
+  require every step in steps {
+    if marks[step.to] { marks[step.from] }
+  }
+
+  require cycles.leads_in(steps, count, from, to), marks.get(to) == true
+  decreases count
+  claim marks.get(from) == true
+
+  if count > 0
+      and steps.first_where(
+        step => step.from == from and cycles.leads_in(steps, count - 1, step.to, to)
+      ) is some(step) {
+    marks_spread_back(steps, marks, count - 1, step.to, to)
+  }
+}
+
+proof fn marks_cover_all(steps: [Step], goals: [Int], marks: [Bool], entry: Int) {
+  require are_within(steps, marks.size), every goal in goals { marks.get(goal) == true }
+  require every step in steps {
+    if marks[step.to] { marks[step.from] }
+  }
+
+  claim if reaches_any(steps, entry, goals) { marks.get(entry) == true }
+
+  prove every goal in goals {
+    every walk: cycles.Walk {
+      if cycles.leads_in(steps, walk.steps, entry, goal) { marks.get(entry) == true }
+    }
+  } by {
+    marks_spread_back(steps, marks, walk.steps, entry, goal)
+  }
+}
+
+// After a step that isn't on a loop, fewer steps lie ahead.
+proof fn step_leaves_fewer(steps: [Step], taken: Step) {
+  require steps.has(taken), not cycles.is_circular(steps, taken.from)
+  claim steps.count(step => reaches(steps, taken.to, step.from))
+    < steps.count(step => reaches(steps, taken.from, step.from))
+
+  cycles.reaches_itself(steps, taken.from)
+  cycles.step_reaches(steps, taken)
+  prove every back: cycles.Walk {
+    if back.steps >= 0 and cycles.leads_in(steps, back.steps, taken.to, taken.from) {
+      cycles.is_circular(steps, taken.from)
+    }
+  } by {
+    cycles.walk_is_circular(steps, cycles.Walk { steps: back.steps + 1 }, taken.from)
+  }
+
+  prove not reaches(steps, taken.to, taken.from)
+  prove every step in steps {
+    if reaches(steps, taken.to, step.from) { reaches(steps, taken.from, step.from) }
+  } by {
+    cycles.reaches_through(steps, taken.from, taken.to, step.from)
+  }
+
+  count_is_less(
+    steps,
+    step => reaches(steps, taken.to, step.from),
+    step => reaches(steps, taken.from, step.from),
+  )
+}
+
+proof fn count_is_less(steps: [Step], few: fn(Step) -> Bool, more: fn(Step) -> Bool) {
+  require every step in steps {
+    if few(step) { more(step) }
+  }
+
+  claim steps.count(few) <= steps.count(more)
+  claim if any step in steps { more(step) and not few(step) } {
+    steps.count(few) < steps.count(more)
+  }
+
+  decreases steps.size
+
+  if steps.size > 0 { count_is_less(steps[..steps.size - 1], few, more) }
+}
+
+// ## The two kinds of loop
+
+// From an entry that leads to a page just `see` steps count, and from any other they all do.
+spec fn are_suspects(steps: [Step], see_steps: [Step], suspects: [Step], goals: [Int]) -> Bool {
+  (every step in see_steps { steps.has(step) }) and every step: Step {
+    suspects.has(step)
+      == if reaches_any(steps, step.from, goals) { see_steps.has(step) } else { steps.has(step) }
+  }
+}
+
+proof fn suspects_have_the_walks(
+  steps: [Step],
+  see_steps: [Step],
+  suspects: [Step],
+  goals: [Int],
+  count: Int,
+  from: Int,
+  to: Int,
+) {
+  require are_suspects(steps, see_steps, suspects, goals)
+  decreases count
+  claim if cycles.leads_in(see_steps, count, from, to) {
+    cycles.leads_in(suspects, count, from, to)
+  }
+
+  claim if not reaches_any(steps, from, goals) {
+    cycles.leads_in(suspects, count, from, to) == cycles.leads_in(steps, count, from, to)
+  }
+
+  claim if reaches_any(steps, to, goals) and cycles.leads_in(suspects, count, from, to) {
+    reaches_any(steps, from, goals) and cycles.leads_in(see_steps, count, from, to)
+  }
+
+  if count > 0 {
+    goal_or_step_reaches(steps, goals, from)
+    prove every step in steps {
+      (if cycles.leads_in(see_steps, count - 1, step.to, to) {
+        cycles.leads_in(suspects, count - 1, step.to, to)
+      })
+        and (if not reaches_any(steps, step.to, goals) {
+          cycles.leads_in(suspects, count - 1, step.to, to)
+            == cycles.leads_in(steps, count - 1, step.to, to)
+        })
+        and (if reaches_any(steps, to, goals)
+            and cycles.leads_in(suspects, count - 1, step.to, to) {
+              reaches_any(steps, step.to, goals)
+                and cycles.leads_in(see_steps, count - 1, step.to, to)
+            })
+    } by {
+      suspects_have_the_walks(steps, see_steps, suspects, goals, count - 1, step.to, to)
+    }
+  }
+}
+
+proof fn suspects_have_the_loops(
+  steps: [Step],
+  see_steps: [Step],
+  suspects: [Step],
+  goals: [Int],
+  entry: Int,
+) {
+  require are_suspects(steps, see_steps, suspects, goals)
+  claim cycles.is_circular(suspects, entry)
+    == (cycles.is_circular(see_steps, entry)
+      or (not reaches_any(steps, entry, goals) and cycles.is_circular(steps, entry)))
+
+  prove every walk: cycles.Walk {
+    cycles.leads_in(suspects, walk.steps, entry, entry)
+      == (cycles.leads_in(see_steps, walk.steps, entry, entry)
+        or (not reaches_any(steps, entry, goals)
+          and cycles.leads_in(steps, walk.steps, entry, entry)))
+  } by {
+    suspects_have_the_walks(steps, see_steps, suspects, goals, walk.steps, entry, entry)
+  }
+}
