@@ -134,6 +134,14 @@ test "a loop with a way out to a page is printed, unless it's all see" with scen
   })
 }
 
+test "an @ inside a heading has to be escaped" with scenarios {
+  with_tool(() => {
+    expect run_command("", "Folding | 9\nFolding@home | 4\n") == refuses(1, "malformed: line 2")
+    expect run_command("", "Folding | 9\nFolding\\@home | 4\n")
+      == prints("Folding, 9\nFolding@home, 4\n")
+  })
+}
+
 test "chapter files that begin with byte order marks can be joined" with scenarios {
   with_tool(() => {
     expect run_command("", "\u{feff}tea | 1\nzoo | 3\n\u{feff}tea | 2\n")
