@@ -187,7 +187,11 @@ pub fn byte_order_marks(edit rng: Rng) -> Text {
 fn written_line(edit rng: Rng, line: Line) -> Text {
   path = line.path.map(level => {
     heading = written_name(edit rng, level.heading)
-    if level.key is some(key) { "{heading}@{written_name(edit rng, key)}" } else { heading }
+    if level.key is some(key) {
+      "{heading}{gap(edit rng)}@{gap(edit rng)}{written_name(edit rng, key)}"
+    } else {
+      heading
+    }
   })
 
   content = match line.content {

@@ -1,7 +1,7 @@
 import ./model_markup { Reading, Span }
 import ./pages { Page }
 
-fn path_of(line: Str) -> List<Level> { (parse_line(line) else panic("it was ignored")).path }
+fn path_of(line: Str) -> List<Level> { (parse_line(line) else panic("{line} was ignored")).path }
 
 fn content_of(line: Str) -> Content { (parse_line(line) else panic("it was ignored")).content }
 
@@ -14,7 +14,7 @@ test "blank lines and comments are ignored, whatever marks they have" {
 }
 
 test "a path has levels, each with an optional key" {
-  expect path_of("a@k>b > c @ é|1")
+  expect path_of("a\t@ k>b > c @ é|1")
     == [Level { heading: "a", key: "k" }, Level { heading: "b" }, Level { heading: "c", key: "é" }]
   expect path_of("1>2>3>4>5>6|1").size == 6
 }
@@ -24,7 +24,7 @@ test "spaces and tabs are dropped around a name, and become one space inside it"
 }
 
 test "a backslash makes a mark literal" {
-  expect path_of(`\#a\\\|\>\@ #b\\@k\\>c\\|1`)
+  expect path_of(`\#a\\\|\>\@ #b\\ @ k\\>c\\|1`)
     == [Level { heading: `#a\|>@ #b\`, key: `k\` }, Level { heading: `c\` }]
 }
 
@@ -55,6 +55,20 @@ test "a line that has none of the forms is malformed" {
       "a | 1 # b",
       "a @ b @ c | 1",
       "a | see b @ c",
+    )
+  ) fails Malformed {}
+}
+
+test "an @ without a space or a tab on each side is malformed" {
+  expect parse_line(
+    each(
+      "a@k | 1",
+      "a @k | 1",
+      "a@ k | 1",
+      "a\u{a0}@\u{a0}k | 1",
+      "a @ k@x | 1",
+      "a > b@k | 1",
+      `a\\@ k | 1`,
     )
   ) fails Malformed {}
 }
@@ -91,6 +105,30 @@ test "a seventh level is malformed, in a target too" {
 test "control characters and invalid UTF-8 are malformed, even in a comment" {
   byte: u8 = each(0, 0x0b, 0x0c, 0x0d, 0x1f, 0x80, 0xc3, 0xff)
   expect parse_line(concat([each("", "# ", "a | see b"), [byte]])) fails Malformed {}
+}
+
+// What README.md tells an indexer to escape, since it gives no warning.
+fn has_markup(heading: Str) -> Bool {
+  [" @ ", ">", `\`].any(mark => heading.contains(mark)) or heading.starts_with("#")
+}
+
+// Tries each way to add up to `count` of the pieces to what's typed.
+fn check_read_whole(typed: Str, pieces: [Str], count: Int) {
+  heading = typed.words().list().join(" ")
+  if not has_markup(heading) {
+    for parent in ["", "p>"] {
+      path = path_of("{parent}{typed}| 4") catch _ { continue }
+      expect path.last() == Level { heading }
+    }
+  }
+
+  if count == 0 { return }
+  for piece in pieces { check_read_whole(typed + piece, pieces, count - 1) }
+}
+
+test "rule 12: a heading that's typed as it stands is read whole, or refused" {
+  character = "{Char(u8(each(0x21..0x7f)))}"
+  check_read_whole("", [character, "é", " ", "\t"], 5)
 }
 
 // What the program makes of a line, in the model's terms.
@@ -157,7 +195,7 @@ test "every short reference is read as the model reads it" {
 
 test "each byte is read as the model reads it, wherever it stands" {
   sample = each(
-    ` a b@k>\#é | 7, 321–8 `,
+    ` a b @ k>\#é | 7, 321–8 `,
     "a|see also b>c",
     "a|see b",
     " # c",

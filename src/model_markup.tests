@@ -47,7 +47,10 @@ fn levels(path: Str) -> List<Str> {
 fn read_level(text: Str) -> Level {
   match text.split('@').list() {
     [heading] => Level { heading: read_name(heading), key: none }
-    [heading, key] => Level { heading: read_name(heading), key: read_name(key) }
+    [heading, key] if text.contains(" @ ") => Level {
+      heading: read_name(heading),
+      key: read_name(key),
+    }
     else => fail Malformed {}
   }
 }
