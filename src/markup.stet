@@ -28,12 +28,12 @@ pub fn parse_line(bytes: [u8]) -> Line? {
 }
 
 fn parse_level(text: Str) -> Level {
-  (heading, key) = cut_unescaped(text, '@')
-  Level {
-    heading: parse_name(heading),
-    key: if key is some(name) { parse_name(name) } else { none },
-  }
+  (heading, some(key)) = cut_unescaped(text, '@') else return Level { heading: parse_name(text) }
+  if not (is_blank(heading.bytes.last()) and is_blank(key.get(0))) { fail Malformed {} }
+  Level { heading: parse_name(heading), key: parse_name(key) }
 }
+
+fn is_blank(byte: u8?) -> Bool { byte is some(found) and blanks.has(found) }
 
 fn parse_content(text: Str) -> Content {
   after_see = strip_word(text, "see") else return :locators(parse_locators(text))
