@@ -142,6 +142,15 @@ test "an @ inside a heading has to be escaped" with scenarios {
   })
 }
 
+test "a # that begins a heading has to be escaped" with scenarios {
+  with_tool(() => {
+    expect run_command("", "# tea | 4\n#note\n#MeToo | 4\nb | 1\n")
+      == refuses(1, "malformed: line 3")
+    expect run_command("", "# tea | 4\n## tea | 4\n#note\n\\#MeToo | 4\nb | 1\n")
+      == prints("b, 1\n#MeToo, 4\n")
+  })
+}
+
 test "chapter files that begin with byte order marks can be joined" with scenarios {
   with_tool(() => {
     expect run_command("", "\u{feff}tea | 1\nzoo | 3\n\u{feff}tea | 2\n")
