@@ -26,7 +26,7 @@ differs, as `minimal` does: `104–208`, `198–202`, `1496–500`. R5 says so. 
 10. The choice of style changes nothing but the digits after a range's dash.
 11. From every entry of a printed index, a reader can reach a page by subentries and cross-references.
 12. A heading that's typed as it stands is read whole, or its line is refused, unless it holds ` @ `,
-    `>` or a backslash, or begins with `#`.
+    `>` or a backslash, or begins with `# ` or `##`, or is just `#`.
 
 ## Other rules that a user would notice
 - Any argument that starts with `-`, apart from `-` and the two options, is an unknown option. That

@@ -161,7 +161,7 @@ pub fn written(edit rng: Rng, lines: [Line]) -> Text {
   var texts = List<Text>()
   for line in lines {
     while rng.chance(0.15) {
-      texts.push(pick(edit rng, ["", " \t", "#", "\t# é | \\x >"]))
+      texts.push(pick(edit rng, ["", " \t", "#", "#a@b", "##a | 1", "\t# é | \\x >"]))
     }
 
     texts.push(written_line(edit rng, line))

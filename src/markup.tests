@@ -1,7 +1,7 @@
 import ./model_markup { Reading, Span }
 import ./pages { Page }
 
-fn path_of(line: Str) -> List<Level> { (parse_line(line) else panic("{line} was ignored")).path }
+fn path_of(line: Str) -> List<Level> { (parse_line(line) else panic("it was ignored")).path }
 
 fn content_of(line: Str) -> Content { (parse_line(line) else panic("it was ignored")).content }
 
@@ -10,7 +10,15 @@ fn plain(first: Page, last: Page) -> Locator {
 }
 
 test "blank lines and comments are ignored, whatever marks they have" {
-  expect parse_line(each("", " \t ", "#", " \t# a | 1", `# \x | > @`)) is none
+  expect parse_line(
+    each("", " \t ", "#", " \t# a | 1", `# \x | > @`, "#\ta | 1", "##a | 1", `#a@b \x >`)
+  ) is none
+}
+
+test "a # directly before anything else is malformed if its line has a bar, escaped or not" {
+  expect parse_line(
+    each("#a | 1", " \t#1 | see b", `#a \| b`, "#|", "#\u{a0}a | 1")
+  ) fails Malformed {}
 }
 
 test "a path has levels, each with an optional key" {
@@ -109,7 +117,9 @@ test "control characters and invalid UTF-8 are malformed, even in a comment" {
 
 // What README.md tells an indexer to escape, since it gives no warning.
 fn has_markup(heading: Str) -> Bool {
-  [" @ ", ">", `\`].any(mark => heading.contains(mark)) or heading.starts_with("#")
+  [" @ ", ">", `\`].any(mark => heading.contains(mark))
+    or heading.words().first() == "#"
+    or heading.starts_with("##")
 }
 
 // Tries each way to add up to `count` of the pieces to what's typed.
@@ -117,8 +127,8 @@ fn check_read_whole(typed: Str, pieces: [Str], count: Int) {
   heading = typed.words().list().join(" ")
   if not has_markup(heading) {
     for parent in ["", "p>"] {
-      path = path_of("{parent}{typed}| 4") catch _ { continue }
-      expect path.last() == Level { heading }
+      parsed = parse_line("{parent}{typed}| 4") catch _ { continue }
+      expect (parsed?.path else []).last() == Level { heading }
     }
   }
 
@@ -199,6 +209,7 @@ test "each byte is read as the model reads it, wherever it stands" {
     "a|see also b>c",
     "a|see b",
     " # c",
+    " #c|1",
     "a|iv-xf,7t,in,4n2,4nn12-4,*2-3*",
   )
   for at in 0..=sample.size {

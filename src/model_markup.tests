@@ -25,7 +25,11 @@ const stand_ins: List<(Text, Text)> = [
 pub fn read_line(bytes: [u8]) -> Reading {
   var text = (bytes.utf8() else return :malformed).replace("\t", " ")
   if text.char_list().any(c => Int(c) < 0x20) { return :malformed }
-  if text.trim() == "" or text.trim().starts_with("#") { return :ignored }
+  match text.trim().char_list() {
+    [] | ['#', ' ' | '#', ..] => return :ignored
+    ['#', ..] => return if text.contains("|") { :malformed } else { :ignored }
+    else => {}
+  }
 
   for (mark, stand_in) in stand_ins { text = text.replace(`\` + mark, stand_in) }
   [path, content] = text.split('|').list() else return :malformed
