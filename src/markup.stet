@@ -21,7 +21,12 @@ pub data Malformed {}
 pub fn parse_line(bytes: [u8]) -> Line? {
   if bytes.any(byte => byte < ' ' and byte != '\t') { fail Malformed {} }
   text = (bytes.utf8() else fail Malformed {}).trim_chars(blanks)
-  if text.is_empty() or text.starts_with("#") { return none }
+  if text.is_empty() { return none }
+  if text.strip_prefix("#") is some(rest) {
+    // A line such as `#MeToo | 4` may well be meant as an entry, and mustn't vanish.
+    if rest.has('|') and not (is_blank(rest.get(0)) or rest.starts_with("#")) { fail Malformed {} }
+    return none
+  }
 
   (path, some(content)) = cut_unescaped(text, '|') else fail Malformed {}
   Line { path: split_path(path).map(level => parse_level(level)), content: parse_content(content) }
