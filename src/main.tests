@@ -151,6 +151,16 @@ test "a # that begins a heading has to be escaped" with scenarios {
   })
 }
 
+test "a page can't have a thousands comma, though a heading can" with scenarios {
+  input = "# tea | 4\n## tea | 4\n#note to a@b\n\\#MeToo | 4\nFolding\\@home | 45,46\n"
+    + "1,000 Days\t@\tthousand days | 1 ,234, 1,2345, 45f,123\n"
+  with_tool(() => {
+    expect run_command("", "tea | 1, 234\ntea | 1,234\n") == refuses(1, "malformed: line 2")
+    expect run_command("", input)
+      == prints("Folding@home, 45, 46\n#MeToo, 4\n1,000 Days, 1, 45f, 123, 234, 2345\n")
+  })
+}
+
 test "chapter files that begin with byte order marks can be joined" with scenarios {
   with_tool(() => {
     expect run_command("", "\u{feff}tea | 1\nzoo | 3\n\u{feff}tea | 2\n")
