@@ -27,6 +27,7 @@ differs, as `minimal` does: `104–208`, `198–202`, `1496–500`. R5 says so. 
 11. From every entry of a printed index, a reader can reach a page by subentries and cross-references.
 12. A heading that's typed as it stands is read whole, or its line is refused, unless it holds ` @ `,
     `>` or a backslash, or begins with `# ` or `##`, or is just `#`.
+13. A page or a note number that's written with a thousands comma is never read as other ones.
 
 ## Other rules that a user would notice
 - Any argument that starts with `-`, apart from `-` and the two options, is an unknown option. That

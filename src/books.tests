@@ -195,8 +195,7 @@ fn written_line(edit rng: Rng, line: Line) -> Text {
   })
 
   content = match line.content {
-    :pages(locators) =>
-      locators.map(each => padded(edit rng, written_locator(edit rng, each))).join(",")
+    :pages(locators) => written_locators(edit rng, locators)
     :see(target) => "see{gap(edit rng)}{written_target(edit rng, target)}"
     :see_also(target) => "see{gap(edit rng)}also{gap(edit rng)}{written_target(edit rng, target)}"
   }
@@ -220,6 +219,11 @@ fn written_name(edit rng: Rng, name: Str) -> Text {
   }
 
   padded(edit rng, text)
+}
+
+fn written_locators(edit rng: Rng, locators: [Locator]) -> Text {
+  texts = locators.map(each => padded(edit rng, written_locator(edit rng, each)))
+  texts.join(if model_markup.has_thousands_comma(texts.join(",")) { ", " } else { "," })
 }
 
 fn written_locator(edit rng: Rng, locator: Locator) -> Text {

@@ -41,6 +41,19 @@ test "locators are separated by commas" {
     == :locators([plain(9, 9), plain(321, 328), plain(2, 3)])
 }
 
+test "a comma is malformed between a digit and a run of exactly three, and only among locators" {
+  expect parse_line(
+    "a | " + each("1,234", "45,123", "1,234-8f", "7n3,123", "1, 2,345, 6", "1,234,5")
+  ) fails Malformed {}
+  expect content_of(
+    "a | " + each("1, 234", "1 ,234", "1,\t234", "45,46", "1,2345", "45f,123", "1,*234*")
+  ) is :locators([_, _])
+  expect parse_line("1,234 @ 5,678 | see 1,234") == Line {
+    path: [Level { heading: "1,234", key: "5,678" }],
+    content: :reference(:see, ["1,234"]),
+  }
+}
+
 test content_of {
   "a | see b"             => :reference(:see, ["b"])
   "a|see\t also \tb  c>d" => :reference(:see_also, ["b c", "d"])
@@ -141,6 +154,23 @@ test "rule 12: a heading that's typed as it stands is read whole, or refused" {
   check_read_whole("", [character, "é", " ", "\t"], 5)
 }
 
+type LongNumber = Int where 1000 <= it < 999_999
+
+// N stands for the number, at each place that one can be in a locator.
+test "rule 13: a number with a thousands comma is refused, wherever it stands" (
+  number: LongNumber,
+) {
+  for form in [
+    "N", "*N*", "Nf", "Nt", "Nn", "Nn3", "Nnn3-5", "7nN", "vnN", "7nn1-N", "7nnN-999999", "1-N",
+    "1-Nf", "N-999999t",
+  ] {
+    for line in ["a|{form}", "a | 5, {form}, ix", "a | iv,{form},7"] {
+      expect content_of(line.replace("N", "{number}")) is :locators(_)
+      expect parse_line(line.replace("N", number.with_commas())) fails Malformed {}
+    }
+  }
+}
+
 // What the program makes of a line, in the model's terms.
 fn reading_of(bytes: [u8]) -> Reading {
   parsed = parse_line(bytes) catch _ { return :malformed }
@@ -184,6 +214,10 @@ test "every short path or target is read as the model reads it" {
 
 test "every short list of locators is read as the model reads it" {
   check_all_fillings("a|", "", ["0", "1", "28", "99999", "-", "–", ",", " ", "+"], 5)
+}
+
+test "every short run of digits and commas is read as the model reads it" {
+  check_all_fillings(each("a|", "a|7n", "a|1-"), "", ["1", "23", ",", " ", "f", "*"], 6)
 }
 
 test "every short end of a range is read as the model reads it" {

@@ -71,8 +71,15 @@ fn read_content(text: Str) -> Content {
   match words {
     ["see", "also", ..] => :see_also(read_target(words[2..].join(" ")))
     ["see", ..] => :see(read_target(words[1..].join(" ")))
+    _ if has_thousands_comma(text) => fail Malformed {}
     else => :pages(text.split(',').map(locator => read_locator(locator.trim())))
   }
+}
+
+// The shape has a 9 for each digit, a comma for each comma, and a dot for anything else.
+pub fn has_thousands_comma(text: Str) -> Bool {
+  shape = text.char_list().map(c => if c is '0'..='9' { "9" } else if c == ',' { "," } else { "." })
+  ["9,999.", "9,999,"].any(part => "{shape.join("")}.".contains(part))
 }
 
 fn read_target(text: Str) -> List<Text> { levels(text).map(heading => read_name(heading)) }

@@ -47,8 +47,12 @@ awk 'BEGIN {
   for (i = 0; i < 883000; i++) printf "%06d\n  a\n    b\n      c\n        d\n          e, 1\n", i
 }' | cmp - out
 
+# Goes on to another page of a list. One of three digits needs a space after its comma.
+next_page='function next_page(page) { return (length(page "") == 3 ? ", " : ",") page }
+'
+
 # One line with every page twice, in descending order.
-awk 'BEGIN { printf "a|1"; for (i = 999999; i > 0; i--) printf ",%d,%d", i, i }' | "$PROGRAM" > out
+awk "$next_page"'BEGIN { printf "a|1"; for (i = 999999; i > 0; i--) printf "%s%s", next_page(i), next_page(i) }' | "$PROGRAM" > out
 awk 'BEGIN { printf "a"; for (i = 1; i <= 999999; i++) printf ", %d", i; print "" }' | cmp - out
 
 # One entry with 600,000 targets.
@@ -91,7 +95,7 @@ awk 'BEGIN { printf "a|1-999999"; for (i = 999998; i > 0; i -= 2) printf ",*%d*"
 awk 'BEGIN { printf "a, 1"; for (i = 2; i < 999999; i += 2) printf ", *%d*, %d", i, i + 1; print "" }' | cmp - out
 
 # A million plain pages, and a million main ones that leave nothing of them.
-awk 'BEGIN { printf "a|1"; for (i = 999999; i > 0; i--) printf ",%d,*%d*", i, i }' | "$PROGRAM" > out
+awk 'BEGIN { printf "a|1"; for (i = 999999; i > 0; i--) printf ",*%d*,%d", i, i }' | "$PROGRAM" > out
 awk 'BEGIN { printf "a"; for (i = 1; i <= 999999; i++) printf ", *%d*", i; print "" }' | cmp - out
 
 # Many entries whose ranges are as long as can be, which mustn't be taken page by page.
@@ -101,7 +105,7 @@ awk 'BEGIN {
 }' | cmp - out
 
 # Each of 400,000 pages has every kind of place, in the opposite order.
-awk 'BEGIN { printf "a|1"; for (i = 400000; i > 0; i--) printf ",%dn1,%dn,%dt,%df,%d", i, i, i, i, i }' | "$PROGRAM" > out
+awk "$next_page"'BEGIN { printf "a|1"; for (i = 400000; i > 0; i--) printf "%sn1%sn,%dt,%df,%d", next_page(i), next_page(i), i, i, i }' | "$PROGRAM" > out
 awk 'BEGIN { printf "a"; for (i = 1; i <= 400000; i++) printf ", %d, %df, %dt, %dn, %dn1", i, i, i, i, i; print "" }' | cmp - out
 
 # Eight million roman pages, and then one numeral that fills the input.
