@@ -3,6 +3,7 @@ import ./locators { Locator }
 
 const max_levels = 6
 const blanks = ascii_set(" \t")
+const digits = ascii_set("0123456789")
 const escapable = ascii_set(`\|>@#`)
 
 pub data Level { heading: Text, key: Text? = none }
@@ -50,7 +51,19 @@ fn parse_content(text: Str) -> Content {
 }
 
 fn parse_locators(text: Str) -> Locators {
+  if has_thousands_comma(text) { fail Malformed {} }
   text.split(',').map(part => locators.parse(part.trim_chars(blanks)) else fail Malformed {})
+}
+
+// `1,234` could be one page or two, so it's read as neither.
+fn has_thousands_comma(text: [u8]) -> Bool {
+  for at in 1..text.size {
+    if text[at] == ',' and digits.has(text[at - 1]) and text.skip(at + 1, digits) == at + 4 {
+      return true
+    }
+  }
+
+  false
 }
 
 fn parse_target(text: Str) -> List<Text> { split_path(text).map(heading => parse_name(heading)) }
