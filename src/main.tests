@@ -161,6 +161,33 @@ test "a page can't have a thousands comma, though a heading can" with scenarios 
   })
 }
 
+test "See has no period after a heading that ends a sentence" with scenarios {
+  input = """
+    Who? | see b
+    Oklahoma! | see also b
+    “Inc.” @ Inc | see b
+    “Raven” @ Raven | see b
+    Apple (Inc.) | see b
+    "Say 'Why?'" | see b
+    b | 1
+    Help! | 7
+    Help! | see also b
+
+    """
+  expected = """
+    Apple (Inc.). See b
+    b, 1
+    Help!, 7. See also b
+    “Inc.” See b
+    Oklahoma! See also b
+    “Raven”. See b
+    "Say 'Why?'" See b
+    Who? See b
+
+    """
+  with_tool(() => { expect run_command("", input) == prints(expected) })
+}
+
 test "chapter files that begin with byte order marks can be joined" with scenarios {
   with_tool(() => {
     expect run_command("", "\u{feff}tea | 1\nzoo | 3\n\u{feff}tea | 2\n")
