@@ -32,6 +32,8 @@ const names: List<Text> = [
   "see also",
   "alsop",
   "Jr.",
+  "“'Who?'”",
+  "’",
   "x; y",
   "*1*",
 ]

@@ -1,3 +1,5 @@
+import ./model
+
 fn index_of(input: [u8]) -> Text { format(input, Options { order: :word, ranges: :chicago }) }
 
 test index_of {
@@ -37,9 +39,24 @@ test "targets print once each, in the order of their lines in the index" {
     == "b\n  c, 2\nx. See b; b: c; a\na, 1\n"
 }
 
-test "the period before a reference is left out only if the line ends in one" {
+test "the period before a reference goes by the end of the line, and not of the heading" {
   expect index_of("Jr. | see a\nSr. | 1\nSr. | see also a\na | see also Jr.\na | see also Sr.")
     == "a. See also Jr.; Sr.\nJr. See a\nSr., 1. See also a\n"
+}
+
+const endings: List<Text> = ["a", ".", "?", "!", "\"", "'", "”", "’", "“", "‘", "»", ")", "…", " "]
+
+// The line above ends a sentence, which mustn't count for a heading that's all quotation marks.
+test "every short heading gets the model's punctuation before a reference" {
+  first = each(endings[..endings.size - 1])
+  for second in endings {
+    for third in endings {
+      heading = first + second + third
+      input =
+        "z. > {heading} | see b\nb. | 1\nb. | see also z.\n{heading} @ b c | see also b\nb | 2"
+      expect model.run(input, model.Options {}) == :printed(index_of(input))
+    }
+  }
 }
 
 test "an entry with see may have subentries, and chains print as written" {

@@ -347,7 +347,16 @@ pub spec fn line_start(entry: [Text], locators: [Locator], style: RangeStyle) ->
 pub spec fn line_end(lines: [Line?], entries: [List<Text>], entry: [Text], start: [u8]) -> [u8] {
   targets = entries.filter(target => refers_to(lines, entry, target))
   if targets.size == 0 { return [] }
-  period = if start.last() == '.' { "" } else { "." }
+  period = if ends_a_sentence(start) { "" } else { "." }
   label = if has_reference(lines, entry, :see) { " See " } else { " See also " }
   period + label + targets.map(target => name_of(target)).join("; ")
+}
+
+// The last thing in it, apart from closing quotation marks, is `.`, `?` or `!`.
+pub spec fn ends_a_sentence(text: [u8]) -> Bool {
+  decreases text.size
+
+  if text.ends_with("\"") or text.ends_with("'") { return ends_a_sentence(text[..text.size - 1]) }
+  if text.ends_with("”") or text.ends_with("’") { return ends_a_sentence(text[..text.size - 3]) }
+  text.ends_with(".") or text.ends_with("?") or text.ends_with("!")
 }

@@ -275,7 +275,8 @@ fn entry_line(entry: Entry, lines: [Line], entries: [Entry], style: Style) -> Te
 
   targets = entries.filter(target => own.any(line => target_of(line) == target))
   if targets.size > 0 {
-    text.add(if text.ends_with(".") { " See " } else { ". See " })
+    last = text.char_list().last_where(c => not "\"'”’".char_list().has(c))
+    text.add(if last is some('.' | '?' | '!') { " See " } else { ". See " })
     if own.any(line => line.content is :see_also(_)) { text.add("also ") }
     text.add(targets.map(target => target.join(": ")).join("; "))
   }
