@@ -371,9 +371,9 @@ fn Index.printed(self, entries: [EntryId], options: Options) -> Text {
   for line, entry in entries {
     invariant meaning.shows_the_given_pages(@lines, paths[..line], shown)
     invariant output == meaning.printed_lines(@lines, paths, shown, options.ranges)
-    invariant output.size == 0 or output.bytes.last() == '\n'
 
     spec before = output
+    line_begins = output.size
     @print_heading(edit output, entry)
     details = @details.get(entry) else Details {}
     prove @outline.has(entry) and details.stand_for(@lines, paths[line])
@@ -382,11 +382,11 @@ fn Index.printed(self, entries: [EntryId], options: Options) -> Text {
     spec start = meaning.line_start(paths[line], locators, options.ranges)
     print_locators(edit output, locators, options.ranges)
     prove output == before + start
-    prove (output.bytes.last() == '.') == (start.last() == '.')
+    prove output.bytes[line_begins..] == start
     spec targets = entries.filter(target => details.targets.has(target))
     proof targets_are_listed(self, entries, entry, targets)
     if details.reference_kind is some(kind) {
-      if not output.ends_with(".") { output.push('.') }
+      if needs_period(output.bytes[line_begins..]) { output.push('.') }
       output.add(" {kind.label} ")
       @print_names(edit output, in_index_order(details.targets, entries, line_of))
     }
@@ -418,6 +418,28 @@ fn print_locators(edit output: Text, locators: [Locator], style: RangeStyle) {
   claim output == old output + locators.flat_map(locator => ", " + locator.spelling(style))
 
   for locator in locators { output.add(", {locator.printed(style)}") }
+}
+
+// Whether a period goes between the line so far and its `See`.
+fn needs_period(line: [u8]) -> Bool {
+  claim result == not meaning.ends_a_sentence(line)
+
+  var rest = line
+  while without_closing_quote(rest) is some(shorter) {
+    invariant meaning.ends_a_sentence(rest) == meaning.ends_a_sentence(line)
+    decreases rest.size
+
+    rest = shorter
+  }
+
+  rest.last() is not some('.' | '?' | '!')
+}
+
+fn without_closing_quote(text: [u8]) -> [u8]? {
+  text.strip_suffix("\"")
+    else text.strip_suffix("'")
+    else text.strip_suffix("”")
+    else text.strip_suffix("’")
 }
 
 fn Index.print_names(self, edit output: Text, entries: [EntryId]) {
