@@ -1,13 +1,5 @@
 # Notes
 
-## Open question for the owner
-**What should `two-digit` print when a range runs into another hundred?** The ticket "Two-digit ranges"
-asks for the end's last two digits whenever start and end are as long. That would print 104 to 208 as
-`104–08`, which means 104 to 108, and 198 to 202 as `198–02`, which the ticket itself calls malformed.
-Both break rules 1 and 9, so those rules win. Just these ranges keep every digit from the first that
-differs, as `minimal` does: `104–208`, `198–202`, `1496–500`. R5 says so. The whole end,
-`1496–1500`, would be as safe, if the publishers prefer it.
-
 ## Rules that must always hold
 1. A reader who expands a printed range gets the pages or notes that the indexer meant.
 2. Every place that an entry's lines give is listed for it exactly once, and no other place is. A place

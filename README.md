@@ -22,7 +22,18 @@ A locator may also be in the front matter, a figure, a table, a note or a main d
     $ printf 'tea | 45-8, 104-08, 200-204, 321-8, 1496-1500\n' | tmp/backindex --ranges two-digit
     tea, 45–48, 104–08, 200–04, 321–28, 1496–500
 
+What could be misread is refused as malformed. Write `Folding\@home` for `Folding@home`, and `\#MeToo`
+for `#MeToo`. For `1,234`, write `1234` if it's one page, or `1, 234` if it's two.
+
 ## Limits to know
+- ` @ `, `>` and a leading `# ` are always markup unless they're escaped, and so is a leading `##`.
+  There's no warning. `tea @ five | 4` is `tea` with a key, `p > 0.05 | 4` is a subentry of `p`, and
+  `# of pages | 4` is a comment. Write `tea \@ five`, `p \> 0.05` and `\# of pages`.
+- Accented letters, curly quotes and en dashes sort after `z`, so `Émile` follows `Zola`. Give such a
+  heading a key, as in `Émile @ Emile`, `O’Brien @ OBrien` or `Franco–Prussian @ Franco-Prussian`.
+- A heading that ends in a comma and a number can look like a heading and a page. `Apollo, 11 | 45`
+  and `Apollo | 11, 45` both print `Apollo, 11, 45`. No markup tells them apart, so reword the
+  heading, as in `Apollo 11` or `Apollo (11)`.
 - `two-digit` keeps more than two digits when a range runs into another hundred. 104 to 208 prints as
   `104–208`, since `104–08` means 104 to 108.
 - Headings that only look alike are different entries, such as one with a no-break space and one with
@@ -33,7 +44,7 @@ A locator may also be in the front matter, a figure, a table, a note or a main d
 - A heading may hold `: ` and `; `, and prints as written, though those also join printed targets. So
   `a: b | see a > b` prints `a: b. See a: b`, which looks like a circle.
 - Files can be joined with `cat`, byte order marks and all, if each one's last line has its ending.
-  Otherwise that line runs into the next file's first, and if it's a comment, hides it.
+  Otherwise that line runs into the next file's first, and if it's a comment, may hide it.
 
 ## What's proved
 The proofs hold for any input, on runs that don't panic or run out of memory. They rely on three jobs
@@ -52,6 +63,8 @@ src/index.stet. See also src/meaning.stet and src/promises.stet.
   replacing them with the ones that it prints (P10).
 - An entry lists exactly the targets that its lines give it, once each and in index order, after the
   right `See` or `See also`. Every target is an entry, and following `See` never leads in a circle.
+- A period comes before `See` unless the line so far ends in `.`, `?` or `!` and any closing quotation
+  marks.
 - From every entry, a reader can reach a page by subentries and cross-references (P12).
 - Input within the size limit is refused exactly when it has a malformed line, a conflict, an unknown
   target or a circular entry. The fault that's found is the first of those kinds, with its lowest
@@ -85,6 +98,8 @@ standard output. See src/main.stet.
 - What one line holds, or that it's malformed: the three forms, escapes, spacing, comments, and
   splitting a list of locators. That's compared with a plain reader, src/model_markup.tests, on every
   short arrangement of the marks, and with each byte put at each place in some sample lines.
+- A heading that's typed without escapes is read whole or refused, apart from backslashes and the
+  markup under "Limits to know". A number with a thousands comma is refused. See src/markup.tests.
 - That headings and keys sort as R6 and R7 say, in word order and in letter order.
 - What the arguments mean and their defaults, opening the right file, the size limit, and each
   failure's message and exit code, including the line number or the entries that it prints.
@@ -96,7 +111,8 @@ standard output. See src/main.stet.
 - The style changes nothing else in the whole index (P11). The proofs cover each locator, but don't
   compare two runs' output.
 - No input makes the program panic, so any input gives an index or a listed failure (P6). That
-  includes a chain of 100,000 `see` steps, and inputs near the size limit, in test/large.sh.
+  includes a chain of 100,000 `see` steps, one of two million steps by subentries and `see also`, and
+  inputs near the size limit, in test/large.sh.
 
 The whole program is also compared with a plain model, src/model.tests, in both orders and every
 style. It has to give the model's exact output or failure on the books that src/books.tests
@@ -107,4 +123,4 @@ The limits in package.stet: it can read only a file that's named on its command 
 none. Any index or sum that the compiler couldn't prove safe is checked too, and would panic.
 
 Nothing limits time or memory. The worst 16 MiB inputs that were tried, with millions of entries,
-took about 5 seconds and under 900 MB.
+took about 5 seconds and under 1 GiB, or 1.5 GiB where millions of entries lead to no page.

@@ -89,6 +89,20 @@ test "a loop through see also is circular only if it leads to no page" {
   expect index_of("a | see b\nb | see also a") fails Problem.circular(["a", "b"])
 }
 
+test "the limits that README.md gives have the ways round that it says" {
+  expect index_of("tea @ five | 4\np > 0.05 | 4\n# of pages | 4\n##2 | 4")
+    == "tea, 4\np\n  0.05, 4\n"
+  expect index_of(`tea \@ five | 4` + "\n" + `p \> 0.05 | 4` + "\n" + `\# of pages | 4`)
+    == "# of pages, 4\np > 0.05, 4\ntea @ five, 4\n"
+  others = "Zola | 1\nOz | 1\nFrancophone | 1\n"
+  expect index_of(others + "Émile | 2\nO’Brien | 2\nFranco–Prussian | 2")
+    == "Francophone, 1\nFranco–Prussian, 2\nOz, 1\nO’Brien, 2\nZola, 1\nÉmile, 2\n"
+  expect index_of(
+    others + "Émile @ Emile | 2\nO’Brien @ OBrien | 2\nFranco–Prussian @ Franco-Prussian | 2"
+  ) == "Émile, 2\nFranco–Prussian, 2\nFrancophone, 1\nO’Brien, 2\nOz, 1\nZola, 1\n"
+  expect index_of(each("Apollo, 11 | 45", "Apollo | 11, 45")) == "Apollo, 11, 45\n"
+}
+
 test "lines are numbered from 1, counting all of them" {
   expect index_of("\n# note\r\n\r\na | 1\nb\nc") fails Problem.malformed(5)
 }
