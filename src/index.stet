@@ -292,7 +292,7 @@ fn Index.circular_entries(self) -> Set<Int> {
   steps = @steps(:any_step)
   see_steps = @steps(:see_only)
   proof pages_stand_for_lines(self, with_pages)
-  proof steps_stand_for_lines(self, :any_step, steps)
+  proof steps_stand_for_lines(self, :any_step, steps)  // Each route has its own steps.
   proof steps_stand_for_lines(self, :see_only, see_steps)
   prove every entry, path in @outline.paths {
     routes.reaches_any(steps, entry, with_pages) == meaning.leads_to_a_page(@lines, path)
@@ -301,7 +301,7 @@ fn Index.circular_entries(self) -> Set<Int> {
   } by {
     pages_agree(self, steps, with_pages, entry)
     loops_agree(self, :any_step, steps, entry)
-    loops_agree(self, :see_only, see_steps, entry)
+    loops_agree(self, :see_only, see_steps, entry)  // The same reason serves for both routes.
   }
 
   proof entries_lead_to_pages(self, steps, with_pages)
@@ -313,10 +313,6 @@ fn Index.entries_with_pages(self) -> List<Int> {
 
   var entries = List<Int>()
   for entry, details in @details {
-    invariant every other: Int {
-      entries.has(other) == (@has_pages(other) and not _rest.has(EntryId(other)))
-    }
-
     if not details.locators.is_empty() { entries.push(entry) }
   }
 

@@ -59,7 +59,6 @@ fn leading_to(count: Size, goals: [Int], steps: [Step]) -> List<Bool> {
   found = backward.reachable(goals)
   var leads = List.filled(count, false)
   for at, entry in found {
-    invariant leads.size == count
     invariant every other, is_set in leads {
       is_set == any done in found[..at] { done == other }
     }
@@ -68,12 +67,10 @@ fn leading_to(count: Size, goals: [Int], steps: [Step]) -> List<Bool> {
       if is_set { reaches_any(steps, other, goals) }
     }
 
-    prove goals.has(entry) or any step in steps { step.from == entry and leads[step.to] }
     proof goal_or_step_reaches(steps, goals, entry)
     leads[entry] = true
   }
 
-  prove every goal in goals { leads[goal] }
   prove every step in steps {
     if leads[step.to] { leads[step.from] }
   }
@@ -102,7 +99,6 @@ pub proof fn page_is_reached(steps: [Step], with_pages: [Int], count: Int, entry
   decreases steps.count(step => reaches(steps, entry, step.from))
 
   if not reaches_any(steps, entry, with_pages) {
-    goal_or_step_reaches(steps, with_pages, entry)
     if steps.first_where(step => step.from == entry) is some(next) {
       step_leaves_fewer(steps, next)
       page_is_reached(steps, with_pages, count, next.to)

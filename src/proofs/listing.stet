@@ -103,8 +103,6 @@ proof fn step_has_a_line(index: Index, route: Route, steps: [cycles.Step], step:
 
   if index.is_reference(route, step) {
     prove meaning.refers_to(index.lines, paths[step.from], paths[step.to])
-  } else {
-    prove meaning.is_entry(index.lines, paths[step.to]) and paths[step.from].size > 0
   }
 }
 
@@ -204,12 +202,6 @@ spec fn are_pages_of(lines: [Line?], paths: [List<Text>], with_pages: [Int]) -> 
     }
 }
 
-proof fn locators_come_from_a_line(lines: [Line?], entry: [Text]) {
-  claim (meaning.locators_for(lines, entry).size > 0) == any line in lines {
-    meaning.locators_of(line).size > 0 and meaning.entry_of(line) == entry
-  }
-}
-
 proof fn pages_stand_for_lines(index: Index, with_pages: [Int]) {
   spec paths = index.outline.paths
 
@@ -221,8 +213,6 @@ proof fn pages_stand_for_lines(index: Index, with_pages: [Int]) {
     with_pages.has(entry) == any line in index.lines {
       meaning.locators_of(line).size > 0 and meaning.entry_of(line) == path
     }
-  } by {
-    locators_come_from_a_line(index.lines, path)
   }
 }
 
@@ -304,12 +294,7 @@ proof fn circular_entry_is_listed(lines: [Line?], entries: [List<Text>]) {
   require entries.filter(entry => meaning.is_circular(lines, entry)).size == 0
   claim not meaning.has_circular_entry(lines)
 
-  prove every entry in entries { not meaning.is_circular(lines, entry) }
   prove every path: List<Text> {
     if meaning.is_entry(lines, path) { entries.has(path) }
-  } by {
-    if lines.first_where(line => path.is_prefix_of(meaning.entry_of(line))) is some(line) {
-      prove entries.has(meaning.entry_of(line)[..path.size])
-    }
   }
 }

@@ -63,8 +63,6 @@ proof fn arrangements_agree(a: [Locator], a_given: [Locator], b: [Locator], b_gi
   require is_arrangement_of(a, a_given), is_arrangement_of(b, b_given), merging.span_alike(a, b)
   claim a == b
 
-  prove are_all_apart(a) and are_all_apart(b)
-
   // They have the same members, and R13 gives those only one order.
   prove every locator in a { b.has(locator) } by {
     locator_is_in_both(a, b, locator)  // The same reason serves in both directions.

@@ -11,7 +11,6 @@ proof fn goal_or_step_reaches(steps: [Step], goals: [Int], entry: Int) {
     }
   }
 
-  cycles.reaches_itself(steps, entry)
   prove every step in steps {
     every goal in goals {
       if step.from == entry and reaches(steps, step.to, goal) { reaches(steps, entry, goal) }
