@@ -43,7 +43,8 @@ pub fn format(input: [u8], options: Options) -> Text {
   spec texts = meaning.texts_of(input)
   spec lines = meaning.lines_of(input)
 
-  // **Rules 1 and 2.** Every entry prints once, in order, with just its own pages and targets.
+  // **Output.** Every entry prints once, in order, with just its own locators and targets.
+  // promises.stet says what follows from that for the places that are listed.
   claim if succeeds {
     meaning.is_index_of(lines, options.order, options.ranges, result)
   }
@@ -69,13 +70,13 @@ pub fn format(input: [u8], options: Options) -> Text {
       or meaning.has_known_targets(lines, lines)
   }
 
-  // **Rule 3.** No reader is sent in a circle, and no entry is called circular unless it is.
+  // **P13.** No reader is sent in a circle, and no entry is called circular unless it is.
   claim if succeeds { not meaning.has_circular_entry(lines) }
   claim if fails Problem.circular(names) {
     names.size > 0 and meaning.names_circular_entries(lines, names, options.order)
   }
 
-  // **Rule 11.** Wherever a reader starts, there's a page to be found.
+  // **P12.** Wherever a reader starts, there's a page to be found.
   claim if succeeds { meaning.every_entry_leads_to_a_page(lines) }
 
   // **P6.** No input keeps it going forever.

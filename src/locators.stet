@@ -106,7 +106,7 @@ pub spec fn Locator.spelling(self, style: RangeStyle) -> [u8] {
 pub fn Locator.printed(self, style: RangeStyle) -> Text {
   claim result == @spelling(style)
 
-  // **Rules 1 and 9.** A printed locator reads back as the one that the indexer meant.
+  // **P10.** A printed locator reads back as the one that the indexer meant.
   claim is_written_as(self, result)
 
   numbering = @series.numbering
@@ -132,7 +132,7 @@ spec fn Frame.holds(self, text: [u8]) -> Bool {
   every byte in end { '0' <= byte <= '9' }
 }
 
-// **Rule 10.** The choice of style changes nothing but the digits after a range's dash.
+// **P11.** The choice of style changes nothing but the digits after a range's dash.
 pub proof fn style_changes_only_the_end(locator: Locator, a: RangeStyle, b: RangeStyle) {
   claim locator.spelling(a) == locator.spelling(b) or any frame: Frame {
     frame.holds(locator.spelling(a)) and frame.holds(locator.spelling(b))

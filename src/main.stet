@@ -66,8 +66,8 @@ fn report_problem(problem: index.Problem) -> u8 {
 }
 
 fn main() -> u8 {
-  // **Rule 6.** Success prints just the index of all that was read, with the options that were
-  // given, and any failure but `unwritable` prints nothing.
+  // **P6.** Success prints just the index of all that was read, with the options that were given,
+  // and any failure but `unwritable` prints nothing.
   claim if result == 0 {
     any parse_arguments(_) returned some(given) {
       any io.Reader.read_all(_, _) returned bytes {

@@ -149,7 +149,7 @@ fn check_read_whole(typed: Str, pieces: [Str], count: Int) {
   for piece in pieces { check_read_whole(typed + piece, pieces, count - 1) }
 }
 
-test "rule 12: a heading that's typed as it stands is read whole, or refused" {
+test "a heading that's typed as it stands is read whole, or refused" {
   character = "{Char(u8(each(0x21..0x7f)))}"
   check_read_whole("", [character, "é", " ", "\t"], 5)
 }
@@ -157,9 +157,7 @@ test "rule 12: a heading that's typed as it stands is read whole, or refused" {
 type LongNumber = Int where 1000 <= it < 999_999
 
 // N stands for the number, at each place that one can be in a locator.
-test "rule 13: a number with a thousands comma is refused, wherever it stands" (
-  number: LongNumber,
-) {
+test "a number with a thousands comma is refused, wherever it stands" (number: LongNumber) {
   for form in [
     "N", "*N*", "Nf", "Nt", "Nn", "Nn3", "Nnn3-5", "7nN", "vnN", "7nn1-N", "7nnN-999999", "1-N",
     "1-Nf", "N-999999t",

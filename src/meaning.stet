@@ -22,7 +22,7 @@ pub spec fn texts_of(input: [u8]) -> [List<u8>] {
   [input[..end].strip_suffix("\r") else input[..end]] + texts_of(input[end + 1..])
 }
 
-// **Rule 5.** Lines are read just as they would be in a file of their own, whatever comes before.
+// **P5.** Lines are read just as they would be in a file of their own, whatever comes before.
 pub proof fn joining_changes_no_line(earlier: [u8], later: [u8]) {
   spec texts = texts_of(earlier)
 
@@ -39,7 +39,7 @@ pub proof fn joining_changes_no_line(earlier: [u8], later: [u8]) {
   }
 }
 
-// **Rule 7.** One more byte order mark at the start of any line changes no line, nor its number.
+// **P7.** One more byte order mark at the start of any line changes no line, nor its number.
 pub proof fn marking_changes_no_line(earlier: [u8], later: [u8]) {
   require earlier.size == 0 or earlier.last() == '\n'
   claim texts_of(earlier + "\u{feff}" + later) == texts_of(earlier + later)

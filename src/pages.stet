@@ -236,7 +236,7 @@ pub spec fn Span.spelling(self, style: RangeStyle) -> [u8] {
 pub fn Span.printed(self, style: RangeStyle) -> Text {
   claim result == @spelling(style)
 
-  // **Rule 1.** A reader who expands a printed range gets the pages that the indexer meant.
+  // **P1.** A reader who expands a printed range gets the pages that the indexer meant.
   claim is_written_as(self, result)
 
   if @first == @last { "{@first}" } else { "{@first}–{abbreviate(style, @first, @last)}" }

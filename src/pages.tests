@@ -73,7 +73,7 @@ test abbreviate {
   :two_digit, 999_998, 999_999 => "99"
 }
 
-// Rule 1. Two digits would make the first of these 104 to 108, and the second 198 to 102.
+// P1: two digits would make the first of these 104 to 108, and the second 198 to 102.
 test "two-digit keeps more digits when the range runs into another hundred" {
   expect abbreviate(:two_digit, 104, 208) == "208"
   expect abbreviate(:two_digit, 198, 202) == "202"

@@ -31,7 +31,7 @@ pub spec fn is_main(locators: [Locator], place: Place) -> Bool {
   any locator in locators { locator.series.kind == :main and gives(locator, place) }
 }
 
-// **Rule 2.** Every place that's given is listed exactly once, and no other place is.
+// **P8.** Every place that's given is listed exactly once, and no other place is.
 pub proof fn each_place_is_listed_once(shown: [Locator], given: [Locator], place: Place) {
   require is_arrangement_of(shown, given)
   claim is_given(shown, place) == is_given(given, place)
@@ -47,7 +47,7 @@ pub proof fn each_place_is_listed_once(shown: [Locator], given: [Locator], place
   prove spans(shown, series, at, at) == is_left(given, series, at)
 }
 
-// **Rule 8.** A page's text prints as main exactly when it's marked as main.
+// **P9.** A page's text prints as main exactly when it's marked as main.
 pub proof fn main_pages_stay_main(shown: [Locator], given: [Locator], place: Place) {
   require is_arrangement_of(shown, given)
   claim is_main(shown, place) == is_main(given, place)
@@ -57,7 +57,7 @@ pub proof fn main_pages_stay_main(shown: [Locator], given: [Locator], place: Pla
   given_by_series(given, place)
 }
 
-// **Rule 5.** The order of the given locators, and repeating them, changes nothing that's shown.
+// **P5.** The order of the given locators, and repeating them, changes nothing that's shown.
 pub proof fn order_is_ignored(a: [Locator], a_given: [Locator], b: [Locator], b_given: [Locator]) {
   require is_arrangement_of(a, a_given), is_arrangement_of(b, b_given)
   require every locator in a_given { b_given.has(locator) }
@@ -69,7 +69,7 @@ pub proof fn order_is_ignored(a: [Locator], a_given: [Locator], b: [Locator], b_
   arrangements_agree(a, a_given, b, b_given)
 }
 
-// **Rule 9.** What's shown, when it's given back, is shown again. `Locator.printed` and
+// **P10.** What's shown, when it's given back, is shown again. `Locator.printed` and
 // `locators.parse` claim that each of them reads back as itself.
 pub proof fn giving_back_changes_nothing(again: [Locator], shown: [Locator], given: [Locator]) {
   require is_arrangement_of(shown, given), is_arrangement_of(again, shown)

@@ -84,7 +84,7 @@ fn leading_to(count: Size, goals: [Int], steps: [Step]) -> List<Bool> {
   leads
 }
 
-// **Rule 11.** A reader who can always go on, and never gets to a page, comes round in a loop.
+// **P12.** A reader who can always go on, and never gets to a page, comes round in a loop.
 pub proof fn page_is_reached(steps: [Step], with_pages: [Int], count: Int, entry: Int) {
   require are_within(steps, count), 0 <= entry < count
   require every each in 0..count {
