@@ -1,7 +1,11 @@
-// Generates books to try the program on: first what their lines say, and then how that's written.
+// Generates books to try the program on: what their lines say, how they are written, and damage.
 import random { Rng }
 import ./model { Outcome }
 import ./model_markup { Content, Form, Level, Line, Locator, Span, roman_numeral }
+
+// ## What the lines say
+
+pub type LineCount = Int where 0 <= it <= 40
 
 // Neighbors tie, or sort one way by word and another by letter, or could be taken for markup.
 const names: List<Text> = [
@@ -158,6 +162,8 @@ fn kind_of(outcome: Outcome) -> Worst {
   }
 }
 
+// ## How they're written
+
 // Writes the lines in one of the many ways that the spec allows.
 pub fn written(edit rng: Rng, lines: [Line]) -> Text {
   var texts = List<Text>()
@@ -274,6 +280,72 @@ fn padded(edit rng: Rng, text: Str) -> Text {
   after = if rng.chance(0.5) { gap(edit rng) } else { "" }
   before + text + after
 }
+
+// ## Tangled books
+
+const few_entries: List<Text> = ["a", "a>x", "a>x>y", "a>z", "b", "b>x", "c"]
+
+// It has few entries and few pages, so that loops of every kind meet, with and without a way out.
+pub fn tangled_book(edit rng: Rng) -> Text {
+  var lines = List<Text>()
+  for entry in few_entries {
+    kind = rng.choice(["see", "see", "see also"]) else panic("there are kinds")
+    targets = few_entries.filter(target => rng.chance(0.15) and (kind == "see" or target != entry))
+    lines.extend(targets.map(target => "{entry} | {kind} {target}"))
+    if (kind == "see also" or targets.is_empty()) and rng.chance(0.3) { lines.push("{entry} | 1") }
+    if not lines.any(line => line.starts_with(entry)) and rng.chance(0.9) {
+      lines.push("{entry} > end | see {rng.choice(few_entries) else panic("there are entries")}")
+    }
+  }
+
+  rng.shuffle(edit lines)
+  lines.join("\n")
+}
+
+// ## Damage
+
+// Each edit puts a piece of the markup, or any byte, in place of a few bytes of a valid input.
+const pieces: List<Text> = [
+  "",
+  "\n",
+  "\r",
+  " ",
+  "\\",
+  "|",
+  ">",
+  "@",
+  "#",
+  ",",
+  "-",
+  "–",
+  "0",
+  "999999",
+  "see ",
+  "also ",
+  "\u{feff}",
+  "i",
+  "f",
+  "t",
+  "n",
+  "*",
+]
+
+pub type Piece = Int where 0 <= it < pieces.size
+pub type Removed = Int where 0 <= it <= 3
+pub type Insertion = piece(Piece) | byte(u8)
+pub data Edit { position: u16, removed: Removed, insertion: Insertion }
+
+pub fn damaged(input: [u8], change: Edit) -> List<u8> {
+  at = Int(change.position) % (input.size + 1)
+  inserted = match change.insertion {
+    :piece(piece) => copy pieces[piece].bytes
+    :byte(byte) => [byte]
+  }
+
+  concat([input[..at], inserted, input[min(at + change.removed, input.size)..]])
+}
+
+// ## A check on the generator
 
 // Without this, a slip here could leave the other tests passing on books that try very little.
 test "the books reach each kind of outcome, and each part of a printed line" {

@@ -23,7 +23,7 @@ fn plain_form(text: Str, order: Order) -> List<List<List<Char>>> {
 }
 
 const pieces: List<Text> = ["a", "A", "b", "1", "é", " ", "-", ",", "(", ")", "–"]
-type Piece = Int where 0 <= it < 11
+type Piece = Int where 0 <= it < pieces.size
 
 test "sort forms compare as the plain ones do" (
   shared: List<Piece>,

@@ -1,4 +1,7 @@
+import random
+import ./books
 import ./model
+import ./model_markup
 
 fn index_of(input: [u8]) -> Text { format(input, Options { order: :word, ranges: :chicago }) }
 
@@ -143,4 +146,49 @@ test "only the first kind of problem is reported, wherever its line is" {
   expect index_of(unknown) fails Problem.unknown_target(2)
   expect index_of(conflict) fails Problem.conflict(3)
   expect index_of("{conflict}\nb | 0") fails Problem.malformed(4)
+}
+
+// Each copy of a line is written in a way of its own, so this tries R1 and R3 as well.
+test "P5: shuffling or repeating valid lines never changes the output" (
+  seed: u64,
+  count: books.LineCount,
+  options: Options,
+) {
+  var rng = random.new(seed), changed = List<model_markup.Line>()
+  valid = books.random_book(edit rng, count, :valid)
+  for line in valid { changed.grow_by(1 + rng.below(3), line) }
+  rng.shuffle(edit changed)
+  expect format(books.written(edit rng, changed), options)
+    == format(books.written(edit rng, valid), options)
+}
+
+// This moves the written lines, so it takes along whatever they begin with, seen or not.
+test "P5: a line means the same wherever it's moved or copied to" (
+  seed: u64,
+  count: books.LineCount,
+  options: Options,
+) {
+  var rng = random.new(seed), changed = List<Text>()
+  valid = books.random_book(edit rng, count, :valid)
+  input = books.written(edit rng, valid)
+  for line in input.split('\n') { changed.grow_by(1 + rng.below(3), "{line}\n") }
+  rng.shuffle(edit changed)
+  expect format(changed.join(""), options) == format(input, options)
+}
+
+fn without_digits_after_dashes(text: Str) -> Text {
+  (first, some(rest)) = text.cut_text("–") else return text
+  first + "–" + without_digits_after_dashes(rest.trim_start_chars(ascii_set("0123456789")))
+}
+
+test "P11: the style changes nothing but the digits after a range's dash" (
+  seed: u64,
+  count: books.LineCount,
+  options: Options,
+) {
+  var rng = random.new(seed)
+  valid = books.random_book(edit rng, count, :valid)
+  input = books.written(edit rng, valid)
+  expect without_digits_after_dashes(format(input, options))
+    == without_digits_after_dashes(format(input, Options { ..options, ranges: :full }))
 }

@@ -3,7 +3,6 @@ import random
 import server/scenarios { CommandResult, main_host, run_command, start_command }
 import ./books
 import ./model
-import ./model_markup
 
 const book: Str = """
   dogs > breeds > pugs | 8
@@ -350,10 +349,11 @@ fn check_against_model(input: [u8], options: model.Options) {
     }
 }
 
-type LineCount = Int where 0 <= it <= 40
-
-test "the whole result matches the model's" (seed: u64, count: LineCount, options: model.Options)
-    with scenarios {
+test "the whole result matches the model's" (
+  seed: u64,
+  count: books.LineCount,
+  options: model.Options,
+) with scenarios {
   var rng = random.new(seed)
   with_tool(() => {
     for worst in books.Worst.all {
@@ -363,117 +363,19 @@ test "the whole result matches the model's" (seed: u64, count: LineCount, option
   })
 }
 
-// Few entries and few pages, so that loops of every kind meet, with and without a way out.
-const few_entries: List<Text> = ["a", "a>x", "a>x>y", "a>z", "b", "b>x", "c"]
-
 test "P13: just the model's entries are circular, among a few that refer to one another" (seed: u64)
     with scenarios {
-  var rng = random.new(seed), lines = List<Text>()
-  for entry in few_entries {
-    kind = rng.choice(["see", "see", "see also"]) else panic("there are kinds")
-    targets = few_entries.filter(target => rng.chance(0.15) and (kind == "see" or target != entry))
-    lines.extend(targets.map(target => "{entry} | {kind} {target}"))
-    if (kind == "see also" or targets.is_empty()) and rng.chance(0.3) { lines.push("{entry} | 1") }
-    if not lines.any(line => line.starts_with(entry)) and rng.chance(0.9) {
-      lines.push("{entry} > end | see {rng.choice(few_entries) else panic("there are entries")}")
-    }
-  }
-
-  rng.shuffle(edit lines)
-  with_tool(() => check_against_model(lines.join("\n"), model.Options {}))
-}
-
-// Each copy of a line is written in a way of its own, so this tries R1 and R3 as well.
-test "P5: shuffling or repeating valid lines never changes the output" (
-  seed: u64,
-  count: LineCount,
-  options: index.Options,
-) {
-  var rng = random.new(seed), changed = List<model_markup.Line>()
-  valid = books.random_book(edit rng, count, :valid)
-  for line in valid { changed.grow_by(1 + rng.below(3), line) }
-  rng.shuffle(edit changed)
-  expect index.format(books.written(edit rng, changed), options)
-    == index.format(books.written(edit rng, valid), options)
-}
-
-// This moves the written lines, so it takes along whatever they begin with, seen or not.
-test "P5: a line means the same wherever it's moved or copied to" (
-  seed: u64,
-  count: LineCount,
-  options: index.Options,
-) {
-  var rng = random.new(seed), changed = List<Text>()
-  valid = books.random_book(edit rng, count, :valid)
-  input = books.written(edit rng, valid)
-  for line in input.split('\n') { changed.grow_by(1 + rng.below(3), "{line}\n") }
-  rng.shuffle(edit changed)
-  expect index.format(changed.join(""), options) == index.format(input, options)
-}
-
-fn without_digits_after_dashes(text: Str) -> Text {
-  (first, some(rest)) = text.cut_text("–") else return text
-  first + "–" + without_digits_after_dashes(rest.trim_start_chars(ascii_set("0123456789")))
-}
-
-test "P11: the style changes nothing but the digits after a range's dash" (
-  seed: u64,
-  count: LineCount,
-  options: index.Options,
-) {
   var rng = random.new(seed)
-  valid = books.random_book(edit rng, count, :valid)
-  input = books.written(edit rng, valid)
-  expect without_digits_after_dashes(index.format(input, options))
-    == without_digits_after_dashes(index.format(input, index.Options { ..options, ranges: :full }))
+  input = books.tangled_book(edit rng)
+  with_tool(() => check_against_model(input, model.Options {}))
 }
 
-// Each edit puts a piece of the markup, or any byte, in place of a few bytes of a valid input.
-const pieces: List<Text> = [
-  "",
-  "\n",
-  "\r",
-  " ",
-  "\\",
-  "|",
-  ">",
-  "@",
-  "#",
-  ",",
-  "-",
-  "–",
-  "0",
-  "999999",
-  "see ",
-  "also ",
-  "\u{feff}",
-  "i",
-  "f",
-  "t",
-  "n",
-  "*",
-]
-
-type Piece = Int where 0 <= it < 22
-type Removed = Int where 0 <= it <= 3
-type Insertion = piece(Piece) | byte(u8)
-data Edit { position: u16, removed: Removed, insertion: Insertion }
-
-fn damaged(input: [u8], change: Edit) -> List<u8> {
-  at = Int(change.position) % (input.size + 1)
-  inserted = match change.insertion {
-    :piece(piece) => copy pieces[piece].bytes
-    :byte(byte) => [byte]
-  }
-
-  concat([input[..at], inserted, input[min(at + change.removed, input.size)..]])
-}
-
-test "P6: damaged input gives the model's index or failure" (edits: List<Edit>) with scenarios {
+test "P6: damaged input gives the model's index or failure" (edits: List<books.Edit>)
+    with scenarios {
   var input = concat(["\u{feff}# é\r\nA\\>B @ k | 321–8\n", book])
   with_tool(() => {
     for change in edits {
-      input = damaged(input, change)
+      input = books.damaged(input, change)
       check_against_model(input, model.Options {})
     }
   })
@@ -483,7 +385,7 @@ test "P6: damaged input gives the model's index or failure" (edits: List<Edit>) 
 test "P6: a book with one edit gives the model's index or failure" (
   seed: u64,
   worst: books.Worst,
-  edits: List<(Removed, Insertion)>,
+  edits: List<(books.Removed, books.Insertion)>,
   options: model.Options,
 ) with scenarios {
   var rng = random.new(seed)
@@ -491,22 +393,22 @@ test "P6: a book with one edit gives the model's index or failure" (
   input = books.written(edit rng, lines)
   with_tool(() => {
     for (removed, insertion) in edits {
-      change = Edit { position: u16.wrap(rng.next()), removed, insertion }
-      check_against_model(damaged(input, change), options)
+      change = books.Edit { position: u16.wrap(rng.next()), removed, insertion }
+      check_against_model(books.damaged(input, change), options)
     }
   })
 }
 
 test "P7: byte order marks at the start of any lines never change the index or the failure" (
   seed: u64,
-  change: Edit,
+  change: books.Edit,
 ) with scenarios {
   var rng = random.new(seed)
   with_tool(() => {
     for worst in books.Worst.all {
       lines = books.random_book(edit rng, 12, worst)
       intact = books.written(edit rng, lines).into_bytes()
-      for input in [copy intact, damaged(intact, change)] {
+      for input in [copy intact, books.damaged(intact, change)] {
         marked = input.split('\n').map(line => concat([books.byte_order_marks(edit rng), line]))
         expect run_command("", marked.join("\n")) == run_command("", input)
       }
