@@ -25,119 +25,11 @@ fn refuses(exit_code: Int, message: Str) -> CommandResult {
   CommandResult { exit_code, stderr: "{message}\n" }
 }
 
-test "the examples of each order" with scenarios {
-  input = "Newark | 4\nNew York | 9\nnewt | 2\nNew, Zoe | 7\nNew Deal | 3\n"
+// ## Reading a line
+
+test "a # begins a comment before a blank or another #, or on a line with no bar" with scenarios {
   with_tool(() => {
-    expect run_command("", input)
-      == prints("New, Zoe, 7\nNew Deal, 3\nNew York, 9\nNewark, 4\nnewt, 2\n")
-    expect run_command("--order letter", input)
-      == prints("New, Zoe, 7\nNewark, 4\nNew Deal, 3\nnewt, 2\nNew York, 9\n")
-  })
-}
-
-test "the examples of each range style" with scenarios {
-  with_tool(() => {
-    expect run_command("", "a | 71-72, 100-104, 107-108, 321-8, 498-532, 998-1002, 1496-1500\n")
-      == prints("a, 71–72, 100–104, 107–8, 321–28, 498–532, 998–1002, 1496–500\n")
-    expect run_command("--ranges minimal", "a | 21-28, 100-104, 110-112, 195-203\n")
-      == prints("a, 21–8, 100–4, 110–2, 195–203\n")
-    input = "# note\r\nSt. Ives @ Saint Ives | 4\r\nsalt | 321-8\r\n\r\nA\\>B | 1\r\n"
-      + "U.S. | see salt\r\nSt. Ives | 6"
-    expect run_command("--ranges full", input)
-      == prints("A>B, 1\nSt. Ives, 4, 6\nsalt, 321–328\nU.S. See salt\n")
-  })
-}
-
-test "a two-digit end may begin with a zero, in any style and form" with scenarios {
-  with_tool(() => {
-    expect run_command("", "tea | 104-08, 200–04, *1003-05*, 301-03t, 45nn101-03\n")
-      == prints("tea, 45nn101–3, 104–8, 200–204, 301–3t, *1003–5*\n")
-    expect run_command("--ranges full", "tea | 104-08, 108-12, 100-01, 999901-09\n")
-      == prints("tea, 100–101, 104–112, 999901–999909\n")
-    expect run_command("", "a | 101-02\nb | 7\nc | 4-08\n") == refuses(1, "malformed: line 3")
-  })
-}
-
-test "the examples of the two-digit style" with scenarios {
-  with_tool(() => {
-    input = "tea | 321-8, 3-7, 8-12, 45-8, 104-108, 200-204, 1003-1005, 1496-8, 77\n"
-      + "coffee | 98-102, 110-9, 995-1004\n"
-    expect run_command("--ranges two-digit", input) == prints(
-      "coffee, 98–102, 110–19, 995–1004\n"
-        + "tea, 3–7, 8–12, 45–48, 77, 104–08, 200–04, 321–28, 1003–05, 1496–98\n"
-    )
-    forms = "finches | 101-109, *103-6*, 200-2f, 301-3t, 412nn101-3, 45nn3-5, xii-xiv\n"
-      + "finches | 202-207f\n"
-    expect run_command("--order letter --ranges two-digit", forms) == prints(
-      "finches, xii–xiv, 45nn3–5, 101–02, *103–06*, 107–09, 200–07f, 301–03t, 412nn101–03\n"
-    )
-    expect run_command("--ranges two-digit", "a | 104-08\nb | 104-04\n")
-      == refuses(1, "malformed: line 2")
-    expect run_command("--ranges two-digit", "a | 1004-08\nb | 1004-008\n")
-      == refuses(1, "malformed: line 2")
-  })
-}
-
-test "two-digit goes by the hundreds that a range has after merging and taking out" with scenarios {
-  with_tool(() => {
-    expect run_command(
-      "--ranges two-digit",
-      "a | 104-50, 150-208, 7nn198-202\nb | 104-208, *199-200*\n",
-    ) == prints("a, 7nn198–202, 104–208\nb, 104–98, *199–200*, 201–08\n")
-  })
-}
-
-test "the example of a nested index in a file" with scenarios {
-  expected = """
-    cats, 5. See also dogs; dogs: breeds
-    dogs, 3, 12–18, 19. See also cats
-      breeds
-        pugs, 8
-    hounds. See dogs
-
-    """
-  with_tool(() => { expect run_command("book.idx") == prints(expected) })
-}
-
-test "the examples of bad input" with scenarios {
-  with_tool(() => {
-    expect run_command("", "a | see b\nb | see c\nc | see b\n")
-      == refuses(4, "circular: b\ncircular: c")
-    expect run_command("", "tea | 3\nchai | see Tea\n") == refuses(4, "unknown target: line 2")
-    expect run_command("", "chai | see tea\ntea | 3\nchai | 9\n") == refuses(4, "conflict: line 3")
-    expect run_command("", "# pages\ntea | 98-2\n") == refuses(1, "malformed: line 2")
-  })
-}
-
-test "a loop that leads to no page is circular, by subentries or see also too" with scenarios {
-  with_tool(() => {
-    expect run_command("", "a > x | see b\nb > y | see a\nc | see a\nd | 1\n")
-      == refuses(4, "circular: a\ncircular: a: x\ncircular: b\ncircular: b: y")
-    expect run_command("", "a | see also b\nb | see a\nc | see d\nd | see c\nd > e | 3\n")
-      == refuses(4, "circular: a\ncircular: b\ncircular: c\ncircular: d")
-  })
-}
-
-test "a loop with a way out to a page is printed, unless it's all see" with scenarios {
-  input = """
-    tea > green | see tea
-    tea > black | 4f
-    a | see also b
-    b | see also a
-    b | see also tea > green
-
-    """
-  with_tool(() => {
-    expect run_command("", input)
-      == prints("a. See also b\nb. See also a; tea: green\ntea\n  black, 4f\n  green. See tea\n")
-  })
-}
-
-test "an @ inside a heading has to be escaped" with scenarios {
-  with_tool(() => {
-    expect run_command("", "Folding | 9\nFolding@home | 4\n") == refuses(1, "malformed: line 2")
-    expect run_command("", "Folding | 9\nFolding\\@home | 4\n")
-      == prints("Folding, 9\nFolding@home, 4\n")
+    expect run_command("", "# tea | 4\n## tea | 4\n#note to a@b\nb | 1\n") == prints("b, 1\n")
   })
 }
 
@@ -150,42 +42,30 @@ test "a # that begins a heading has to be escaped" with scenarios {
   })
 }
 
-test "a page can't have a thousands comma, though a heading can" with scenarios {
-  input = "# tea | 4\n## tea | 4\n#note to a@b\n\\#MeToo | 4\nFolding\\@home | 45,46\n"
-    + "1,000 Days\t@\tthousand days | 1 ,234, 1,2345, 45f,123\n"
+test "an @ inside a heading has to be escaped" with scenarios {
   with_tool(() => {
-    expect run_command("", "tea | 1, 234\ntea | 1,234\n") == refuses(1, "malformed: line 2")
-    expect run_command("", input)
-      == prints("Folding@home, 45, 46\n#MeToo, 4\n1,000 Days, 1, 45f, 123, 234, 2345\n")
+    expect run_command("", "Folding | 9\nFolding@home | 4\n") == refuses(1, "malformed: line 2")
+    expect run_command("", "Folding | 9\nFolding\\@home | 4\n")
+      == prints("Folding, 9\nFolding@home, 4\n")
   })
 }
 
-test "See has no period after a heading that ends a sentence" with scenarios {
-  input = """
-    Who? | see b
-    Oklahoma! | see also b
-    “Inc.” @ Inc | see b
-    “Raven” @ Raven | see b
-    Apple (Inc.) | see b
-    "Say 'Why?'" | see b
-    b | 1
-    Help! | 7
-    Help! | see also b
-
-    """
-  expected = """
-    Apple (Inc.). See b
-    b, 1
-    Help!, 7. See also b
-    “Inc.” See b
-    Oklahoma! See also b
-    “Raven”. See b
-    "Say 'Why?'" See b
-    Who? See b
-
-    """
-  with_tool(() => { expect run_command("", input) == prints(expected) })
+test "a heading sorts by its key, or else without its escaped marks" with scenarios {
+  input = "\\#MeToo | 4\nFolding\\@home | 45\n1,000 Days\t@\tthousand days | 1\n"
+  with_tool(() => {
+    expect run_command("", input) == prints("Folding@home, 45\n#MeToo, 4\n1,000 Days, 1\n")
+  })
 }
+
+test "a page can't have a thousands comma, though a heading can" with scenarios {
+  with_tool(() => {
+    expect run_command("", "tea | 1, 234\ntea | 1,234\n") == refuses(1, "malformed: line 2")
+    expect run_command("", "tea | 45,46\n1,000 Days | 1 ,234, 1,2345, 45f,123\n")
+      == prints("1,000 Days, 1, 45f, 123, 234, 2345\ntea, 45, 46\n")
+  })
+}
+
+// ## Joined files
 
 test "chapter files that begin with byte order marks can be joined" with scenarios {
   with_tool(() => {
@@ -220,6 +100,25 @@ test "a conflict or a circle between joined chapters is reported" with scenarios
       == refuses(4, "circular: a\ncircular: b")
   })
 }
+
+test "P7: byte order marks at the start of any lines never change the index or the failure" (
+  seed: u64,
+  change: books.Edit,
+) with scenarios {
+  var rng = random.new(seed)
+  with_tool(() => {
+    for worst in books.Worst.all {
+      lines = books.random_book(edit rng, 12, worst)
+      intact = books.written(edit rng, lines).into_bytes()
+      for input in [copy intact, books.damaged(intact, change)] {
+        marked = input.split('\n').map(line => concat([books.byte_order_marks(edit rng), line]))
+        expect run_command("", marked.join("\n")) == run_command("", input)
+      }
+    }
+  })
+}
+
+// ## Locators
 
 test "front matter has roman pages, which print first" with scenarios {
   with_tool(() => {
@@ -275,6 +174,123 @@ test "main discussions are taken out of the plain pages" with scenarios {
   })
 }
 
+// ## Range styles
+
+test "the examples of each range style" with scenarios {
+  with_tool(() => {
+    expect run_command("", "a | 71-72, 100-104, 107-108, 321-8, 498-532, 998-1002, 1496-1500\n")
+      == prints("a, 71–72, 100–104, 107–8, 321–28, 498–532, 998–1002, 1496–500\n")
+    expect run_command("--ranges minimal", "a | 21-28, 100-104, 110-112, 195-203\n")
+      == prints("a, 21–8, 100–4, 110–2, 195–203\n")
+    input = "# note\r\nSt. Ives @ Saint Ives | 4\r\nsalt | 321-8\r\n\r\nA\\>B | 1\r\n"
+      + "U.S. | see salt\r\nSt. Ives | 6"
+    expect run_command("--ranges full", input)
+      == prints("A>B, 1\nSt. Ives, 4, 6\nsalt, 321–328\nU.S. See salt\n")
+  })
+}
+
+test "a two-digit end may begin with a zero, in any style and form" with scenarios {
+  with_tool(() => {
+    expect run_command("", "tea | 104-08, 200–04, *1003-05*, 301-03t, 45nn101-03\n")
+      == prints("tea, 45nn101–3, 104–8, 200–204, 301–3t, *1003–5*\n")
+    expect run_command("--ranges full", "tea | 104-08, 108-12, 100-01, 999901-09\n")
+      == prints("tea, 100–101, 104–112, 999901–999909\n")
+    expect run_command("", "a | 101-02\nb | 7\nc | 4-08\n") == refuses(1, "malformed: line 3")
+  })
+}
+
+test "the examples of the two-digit style" with scenarios {
+  with_tool(() => {
+    input = "tea | 321-8, 3-7, 8-12, 45-8, 104-108, 200-204, 1003-1005, 1496-8, 77\n"
+      + "coffee | 98-102, 110-9, 995-1004\n"
+    expect run_command("--ranges two-digit", input) == prints(
+      "coffee, 98–102, 110–19, 995–1004\n"
+        + "tea, 3–7, 8–12, 45–48, 77, 104–08, 200–04, 321–28, 1003–05, 1496–98\n"
+    )
+    forms = "finches | 101-109, *103-6*, 200-2f, 301-3t, 412nn101-3, 45nn3-5, xii-xiv\n"
+      + "finches | 202-207f\n"
+    expect run_command("--order letter --ranges two-digit", forms) == prints(
+      "finches, xii–xiv, 45nn3–5, 101–02, *103–06*, 107–09, 200–07f, 301–03t, 412nn101–03\n"
+    )
+    expect run_command("--ranges two-digit", "a | 104-08\nb | 104-04\n")
+      == refuses(1, "malformed: line 2")
+    expect run_command("--ranges two-digit", "a | 1004-08\nb | 1004-008\n")
+      == refuses(1, "malformed: line 2")
+  })
+}
+
+test "two-digit goes by the hundreds that a range has after merging and taking out" with scenarios {
+  with_tool(() => {
+    expect run_command(
+      "--ranges two-digit",
+      "a | 104-50, 150-208, 7nn198-202\nb | 104-208, *199-200*\n",
+    ) == prints("a, 7nn198–202, 104–208\nb, 104–98, *199–200*, 201–08\n")
+  })
+}
+
+// ## Order and layout
+
+test "the examples of each order" with scenarios {
+  input = "Newark | 4\nNew York | 9\nnewt | 2\nNew, Zoe | 7\nNew Deal | 3\n"
+  with_tool(() => {
+    expect run_command("", input)
+      == prints("New, Zoe, 7\nNew Deal, 3\nNew York, 9\nNewark, 4\nnewt, 2\n")
+    expect run_command("--order letter", input)
+      == prints("New, Zoe, 7\nNewark, 4\nNew Deal, 3\nnewt, 2\nNew York, 9\n")
+  })
+}
+
+test "the example of a nested index in a file" with scenarios {
+  expected = """
+    cats, 5. See also dogs; dogs: breeds
+    dogs, 3, 12–18, 19. See also cats
+      breeds
+        pugs, 8
+    hounds. See dogs
+
+    """
+  with_tool(() => { expect run_command("book.idx") == prints(expected) })
+}
+
+test "See has no period after a heading that ends a sentence" with scenarios {
+  input = """
+    Who? | see b
+    Oklahoma! | see also b
+    “Inc.” @ Inc | see b
+    “Raven” @ Raven | see b
+    Apple (Inc.) | see b
+    "Say 'Why?'" | see b
+    b | 1
+    Help! | 7
+    Help! | see also b
+
+    """
+  expected = """
+    Apple (Inc.). See b
+    b, 1
+    Help!, 7. See also b
+    “Inc.” See b
+    Oklahoma! See also b
+    “Raven”. See b
+    "Say 'Why?'" See b
+    Who? See b
+
+    """
+  with_tool(() => { expect run_command("", input) == prints(expected) })
+}
+
+// ## Faults in the input
+
+test "the examples of bad input" with scenarios {
+  with_tool(() => {
+    expect run_command("", "a | see b\nb | see c\nc | see b\n")
+      == refuses(4, "circular: b\ncircular: c")
+    expect run_command("", "tea | 3\nchai | see Tea\n") == refuses(4, "unknown target: line 2")
+    expect run_command("", "chai | see tea\ntea | 3\nchai | 9\n") == refuses(4, "conflict: line 3")
+    expect run_command("", "# pages\ntea | 98-2\n") == refuses(1, "malformed: line 2")
+  })
+}
+
 test "every form of locator conflicts with see" with scenarios {
   with_tool(() => {
     for locator in ["xin", "xi", "*3*", "3f", "3t", "3n1", "3nn1-2"] {
@@ -283,6 +299,34 @@ test "every form of locator conflicts with see" with scenarios {
     }
   })
 }
+
+// ## Circles
+
+test "a loop that leads to no page is circular, by subentries or see also too" with scenarios {
+  with_tool(() => {
+    expect run_command("", "a > x | see b\nb > y | see a\nc | see a\nd | 1\n")
+      == refuses(4, "circular: a\ncircular: a: x\ncircular: b\ncircular: b: y")
+    expect run_command("", "a | see also b\nb | see a\nc | see d\nd | see c\nd > e | 3\n")
+      == refuses(4, "circular: a\ncircular: b\ncircular: c\ncircular: d")
+  })
+}
+
+test "a loop with a way out to a page is printed, unless it's all see" with scenarios {
+  input = """
+    tea > green | see tea
+    tea > black | 4f
+    a | see also b
+    b | see also a
+    b | see also tea > green
+
+    """
+  with_tool(() => {
+    expect run_command("", input)
+      == prints("a. See also b\nb. See also a; tea: green\ntea\n  black, 4f\n  green. See tea\n")
+  })
+}
+
+// ## Arguments, files and streams
 
 test "arguments come in any order, and a dash is standard input" with scenarios {
   arguments = each("- --ranges full --order letter", "--order letter - --ranges full")
@@ -335,6 +379,8 @@ test "a reader that goes away ends the tool with 141" with scenarios {
     expect process.wait_for_exit(1m) == 141
   })
 }
+
+// ## Against the model
 
 // Runs the tool on standard input, and expects exactly what the model gives.
 fn check_against_model(input: [u8], options: model.Options) {
@@ -395,23 +441,6 @@ test "P6: a book with one edit gives the model's index or failure" (
     for (removed, insertion) in edits {
       change = books.Edit { position: u16.wrap(rng.next()), removed, insertion }
       check_against_model(books.damaged(input, change), options)
-    }
-  })
-}
-
-test "P7: byte order marks at the start of any lines never change the index or the failure" (
-  seed: u64,
-  change: books.Edit,
-) with scenarios {
-  var rng = random.new(seed)
-  with_tool(() => {
-    for worst in books.Worst.all {
-      lines = books.random_book(edit rng, 12, worst)
-      intact = books.written(edit rng, lines).into_bytes()
-      for input in [copy intact, books.damaged(intact, change)] {
-        marked = input.split('\n').map(line => concat([books.byte_order_marks(edit rng), line]))
-        expect run_command("", marked.join("\n")) == run_command("", input)
-      }
     }
   })
 }
