@@ -65,6 +65,14 @@ test "a page can't have a thousands comma, though a heading can" with scenarios 
   })
 }
 
+test "a path may have six levels, and a target is escaped as a heading is" with scenarios {
+  input = "a>b>c>d>e>f | 999999\n\t either\\|or \t gate >C:\\\\ |\t2 \n"
+    + "z | see\talso  either\\|or gate>C:\\\\\n"
+  expected = "a\n  b\n    c\n      d\n        e\n          f, 999999\neither|or gate\n"
+    + "  C:\\, 2\nz. See also either|or gate: C:\\\n"
+  with_tool(() => { expect run_command("", input) == prints(expected) })
+}
+
 // ## Joined files
 
 test "chapter files that begin with byte order marks can be joined" with scenarios {
@@ -220,11 +228,10 @@ test "the examples of the two-digit style" with scenarios {
 }
 
 test "two-digit goes by the hundreds that a range has after merging and taking out" with scenarios {
+  arguments = each("--ranges two-digit", "- --ranges two-digit")
   with_tool(() => {
-    expect run_command(
-      "--ranges two-digit",
-      "a | 104-50, 150-208, 7nn198-202\nb | 104-208, *199-200*\n",
-    ) == prints("a, 7nn198–202, 104–208\nb, 104–98, *199–200*, 201–08\n")
+    expect run_command(arguments, "a | 104-50, 150-208, 7nn198-202\nb | 104-208, *199-200*\n")
+      == prints("a, 7nn198–202, 104–208\nb, 104–98, *199–200*, 201–08\n")
   })
 }
 
@@ -240,6 +247,14 @@ test "the examples of each order" with scenarios {
   })
 }
 
+test "digits, punctuation, case and accents sort as R6 and R7 say" with scenarios {
+  input = "Zola | 1\nÉmile | 2\nus | 3\nU.S. | 4\nUS | 5\n9 lives | 6\n"
+    + "10 Downing Street | 7\nre-entry | 8\nreed | 9\nre (note) | 10\n?! | 11\n"
+  expected = "?!, 11\n10 Downing Street, 7\n9 lives, 6\nre (note), 10\nre-entry, 8\nreed, 9\n"
+    + "U.S., 4\nUS, 5\nus, 3\nZola, 1\nÉmile, 2\n"
+  with_tool(() => { expect run_command("", input) == prints(expected) })
+}
+
 test "the example of a nested index in a file" with scenarios {
   expected = """
     cats, 5. See also dogs; dogs: breeds
@@ -250,6 +265,13 @@ test "the example of a nested index in a file" with scenarios {
 
     """
   with_tool(() => { expect run_command("book.idx") == prints(expected) })
+}
+
+test "several see targets print once each, in the order that keys give" with scenarios {
+  input = "x | see a\nx | see b > c\nx | see b\nx | see a\nx > old | 3\na | 1\n"
+    + "a @ z > d | 4\nb > c | 2\n"
+  expected = "b\n  c, 2\nx. See b; b: c; a\n  old, 3\na, 1\n  d, 4\n"
+  with_tool(() => { expect run_command("", input) == prints(expected) })
 }
 
 test "See has no period after a heading that ends a sentence" with scenarios {
@@ -297,6 +319,27 @@ test "every form of locator conflicts with see" with scenarios {
       expect run_command("", "chai | see tea\ntea | *3*\nchai | {locator}\n")
         == refuses(4, "conflict: line 3")
     }
+  })
+}
+
+test "keys that differ only in case conflict, ahead of an unknown target" with scenarios {
+  input = "a @ x > b | 1\na @ x | 2\nc | see nothing\na @ X > d | 3\n"
+  with_tool(() => {
+    expect run_command("", input) == refuses(4, "conflict: line 4")
+  })
+}
+
+test "a see also may go to the entry's parent, but not to itself" with scenarios {
+  input = "a > b | 1\na > b | see also a\na > b | see also a>b\n"
+  with_tool(() => {
+    expect run_command("", input) == refuses(4, "conflict: line 3")
+  })
+}
+
+test "a malformed line is reported ahead of faults on earlier lines" with scenarios {
+  input = "a | see a\nb | see nothing\nb | 1\n\n1>2>3>4>5>6>7 | 1\n"
+  with_tool(() => {
+    expect run_command("", input) == refuses(1, "malformed: line 5")
   })
 }
 
