@@ -9,6 +9,8 @@ fn plain(first: Page, last: Page) -> Locator {
   Locator { series: locators.Series {}, span: pages.Span { first, last } }
 }
 
+// ## The forms of a line
+
 test "blank lines and comments are ignored, whatever marks they have" {
   expect parse_line(
     each("", " \t ", "#", " \t# a | 1", `# \x | > @`, "#\ta | 1", "##a | 1", `#a@b \x >`)
@@ -128,6 +130,23 @@ test "control characters and invalid UTF-8 are malformed, even in a comment" {
   expect parse_line(concat([each("", "# ", "a | see b"), [byte]])) fails Malformed {}
 }
 
+// ## Every short text
+
+// Returns each way to join up to `count` of the pieces, which may repeat.
+fn texts_made_of(pieces: [Str], count: Int) -> List<Text> {
+  var texts: List<Text> = [""]
+  if count == 0 { return texts }
+  for start in texts_made_of(pieces, count - 1) {
+    for piece in pieces { texts.push(start + piece) }
+  }
+
+  texts
+}
+
+expect texts_made_of(["a", "b"], 2) == ["", "a", "b", "aa", "ab", "ba", "bb"]
+
+// ## Nothing is misread
+
 // What README.md tells an indexer to escape, since it gives no warning.
 fn has_markup(heading: Str) -> Bool {
   [" @ ", ">", `\`].any(mark => heading.contains(mark))
@@ -135,23 +154,18 @@ fn has_markup(heading: Str) -> Bool {
     or heading.starts_with("##")
 }
 
-// Tries each way to add up to `count` of the pieces to what's typed.
-fn check_read_whole(typed: Str, pieces: [Str], count: Int) {
+fn check_read_whole(typed: Str) {
   heading = typed.words().list().join(" ")
-  if not has_markup(heading) {
-    for parent in ["", "p>"] {
-      parsed = parse_line("{parent}{typed}| 4") catch _ { continue }
-      expect (parsed?.path else []).last() == Level { heading }
-    }
+  if has_markup(heading) { return }
+  for parent in ["", "p>"] {
+    parsed = parse_line("{parent}{typed}| 4") catch _ { continue }
+    expect (parsed?.path else []).last() == Level { heading }
   }
-
-  if count == 0 { return }
-  for piece in pieces { check_read_whole(typed + piece, pieces, count - 1) }
 }
 
 test "a heading that's typed as it stands is read whole, or refused" {
   character = "{Char(u8(each(0x21..0x7f)))}"
-  check_read_whole("", [character, "é", " ", "\t"], 5)
+  for typed in texts_made_of([character, "é", " ", "\t"], 5) { check_read_whole(typed) }
 }
 
 type LongNumber = Int where 1000 <= it < 999_999
@@ -168,6 +182,8 @@ test "a number with a thousands comma is refused, wherever it stands" (number: L
     }
   }
 }
+
+// ## Against the model
 
 // What the program makes of a line, in the model's terms.
 fn reading_of(bytes: [u8]) -> Reading {
@@ -199,10 +215,10 @@ fn in_model_terms(locator: Locator) -> model_markup.Locator {
 
 // Tries each way to put up to `count` of the pieces between `before` and `after`.
 fn check_all_fillings(before: Str, after: Str, pieces: [Str], count: Int) {
-  line = before + after
-  expect (line, reading_of(line)) == (line, model_markup.read_line(line))
-  if count == 0 { return }
-  for piece in pieces { check_all_fillings(before + piece, after, pieces, count - 1) }
+  for filling in texts_made_of(pieces, count) {
+    line = before + filling + after
+    expect (line, reading_of(line)) == (line, model_markup.read_line(line))
+  }
 }
 
 test "every short path or target is read as the model reads it" {
