@@ -3,23 +3,28 @@
 set -eu
 export LC_ALL=C
 
+# refuses CODE ARGUMENTS... expects that exit code and no output, and leaves the message in err.
+refuses() {
+  expected_code=$1
+  shift
+  code=0
+  "$PROGRAM" "$@" > out 2> err || code=$?
+  [ "$code" = "$expected_code" ] || { echo "exit code $code: $(head -n 1 err)"; exit 1; }
+  [ ! -s out ]
+}
+
 # P6: a chain of 100,000 steps prints as written.
 awk 'BEGIN { for (i = 0; i < 100000; i++) printf "e%06d | see e%06d\n", i, i + 1 }' > chain
 { cat chain; echo 'e100000 | 1'; } | "$PROGRAM" > out
 { sed 's/ | see/. See/' chain; echo 'e100000, 1'; } | cmp - out
 
 # When the end of the chain leads back to its middle, just the second half is circular.
-code=0
-{ cat chain; echo 'e100000 | see e050000'; } | "$PROGRAM" > out 2> err || code=$?
-[ "$code" = 4 ]
-[ ! -s out ]
+{ cat chain; echo 'e100000 | see e050000'; } | refuses 4
 awk 'BEGIN { for (i = 50000; i <= 100000; i++) printf "circular: e%06d\n", i }' | cmp - err
 
 # Steps in both directions, along a chain that fills the input.
 awk 'BEGIN { for (i = 0; i < 465000; i++) printf "%06d|see %06d\n%06d|see %06d\n", i, i + 1, i + 1, i }' > in
-code=0
-"$PROGRAM" in > out 2> err || code=$?
-[ "$code" = 4 ]
+refuses 4 in
 awk 'BEGIN { for (i = 0; i <= 465000; i++) printf "circular: %06d\n", i }' | cmp - err
 
 # A chain that fills the input, by subentries and `see also`. Its one page is at the far end.
@@ -31,10 +36,7 @@ awk 'BEGIN {
 }' | cmp - out
 
 # With no page, and its end leading back to its middle, just the second half is circular.
-code=0
-{ cat chain; echo '500000|see 250000'; } | "$PROGRAM" > out 2> err || code=$?
-[ "$code" = 4 ]
-[ ! -s out ]
+{ cat chain; echo '500000|see 250000'; } | refuses 4
 awk 'BEGIN {
   for (i = 250000; i < 500000; i++)
     printf "circular: %06d\ncircular: %06d: a\ncircular: %06d: a: b\ncircular: %06d: a: b: c\n", i, i, i, i
@@ -67,10 +69,7 @@ awk 'BEGIN {
 # A fault on the last of over two million lines is blamed on that line, ahead of any output.
 awk 'BEGIN { for (i = 0; i < 1200000; i++) printf "%d|1\r\n\n", i }' > valid
 check_last_line() {
-  code=0
-  { cat valid; printf '%s' "$1"; } | "$PROGRAM" > out 2> err || code=$?
-  [ "$code" = "$2" ]
-  [ ! -s out ]
+  { cat valid; printf '%s' "$1"; } | refuses "$2"
   echo "$3: line 2400001" | cmp - err
 }
 check_last_line '0|1-1' 1 'malformed'
@@ -111,9 +110,7 @@ awk 'BEGIN { printf "a"; for (i = 1; i <= 400000; i++) printf ", %d, %df, %dt, %
 # Eight million roman pages, and then one numeral that fills the input.
 awk 'BEGIN { printf "a|m"; for (i = 0; i < 2790000; i++) printf ",x,v,i" }' | "$PROGRAM" > out
 echo 'a, i, v, x, m' | cmp - out
-code=0
-{ printf 'a|'; head -c 16777214 /dev/zero | tr '\0' m; } | "$PROGRAM" > out 2> err || code=$?
-[ "$code" = 1 ]
+{ printf 'a|'; head -c 16777214 /dev/zero | tr '\0' m; } | refuses 1
 echo 'malformed: line 1' | cmp - err
 
 # Every range from a six-digit page to the next, printed in two-digit and then read back. Those that
