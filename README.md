@@ -88,7 +88,7 @@ src/index.stet. See also src/meaning.stet and src/promises.stet.
 - Merged locators of one kind are in ascending order, share no page or note, and cover exactly what
   was given (P3). See src/merging.stet.
 - Given a list of steps, the cycle finder names an entry exactly when one or more of them lead from
-  it back to it (P4). It always ends, and never panics. See src/cycles.stet.
+  it back to it (P4). It always ends, and never panics. See src/loops.stet.
 
 **The command.** When it exits with 0, it has printed just the index of all the bytes that it read,
 with the options that it took from its arguments. When it exits with 1 to 4, it has printed nothing to

@@ -2,7 +2,7 @@
 part proofs/index, proofs/listing, proofs/printing
 
 import ./collation { Order }
-import ./cycles
+import ./loops
 import ./markup { Line, ReferenceKind }
 import ./meaning { Route }
 import ./merging
@@ -297,8 +297,8 @@ fn Index.circular_entries(self) -> Set<Int> {
   proof steps_stand_for_lines(self, :see_only, see_steps)
   prove every entry, path in @outline.paths {
     routes.reaches_any(steps, entry, with_pages) == meaning.leads_to_a_page(@lines, path)
-      and cycles.is_circular(steps, entry) == meaning.leads_back(@lines, :any_step, path)
-      and cycles.is_circular(see_steps, entry) == meaning.leads_back(@lines, :see_only, path)
+      and loops.is_on_loop(steps, entry) == meaning.leads_back(@lines, :any_step, path)
+      and loops.is_on_loop(see_steps, entry) == meaning.leads_back(@lines, :see_only, path)
   } by {
     pages_agree(self, steps, with_pages, entry)
     loops_agree(self, :any_step, steps, entry)
@@ -320,35 +320,35 @@ fn Index.entries_with_pages(self) -> List<Int> {
   entries
 }
 
-fn Index.steps(self, route: Route) -> List<cycles.Step> {
+fn Index.steps(self, route: Route) -> List<loops.Step> {
   claim @has_steps(route, result)
 
-  var steps = List<cycles.Step>()
+  var steps = List<loops.Step>()
   for from, details in @details {
-    invariant every step: cycles.Step {
+    invariant every step: loops.Step {
       steps.has(step) == (@is_reference(route, step) and not _rest.has(EntryId(step.from)))
     }
 
     if route == :see_only and details.reference_kind != :see { continue }
     spec before = steps
     for at, to in details.targets {
-      invariant every step: cycles.Step {
+      invariant every step: loops.Step {
         steps.has(step)
           == (before.has(step)
             or (step.from == from and any done in details.targets[..at] { done == step.to }))
       }
 
-      steps.push(cycles.Step { from, to })
+      steps.push(loops.Step { from, to })
     }
   }
 
   if route == :see_only { return steps }
   for to in 0..@outline.size() {
-    invariant every step: cycles.Step {
+    invariant every step: loops.Step {
       steps.has(step) == (@is_reference(route, step) or (@is_to_subentry(step) and step.to < to))
     }
 
-    if @outline.parent(to) is some(from) { steps.push(cycles.Step { from, to }) }
+    if @outline.parent(to) is some(from) { steps.push(loops.Step { from, to }) }
   }
 
   steps

@@ -3,7 +3,7 @@
 //
 // An entry is known by its path of headings. A line is none if it's blank or a comment.
 import ./collation { Order }
-import ./cycles { Walk }
+import ./loops { Walk }
 import ./markup { Line, ReferenceKind }
 import ./merging { is_arrangement_of }
 import ./pages { RangeStyle }
@@ -255,14 +255,14 @@ pub spec fn leads_in(lines: [Line?], route: Route, count: Int, from: [Text], to:
 
 pub spec fn leads_back(lines: [Line?], route: Route, entry: [Text]) -> Bool {
   any walk: Walk {
-    walk.steps >= 1 and leads_in(lines, route, walk.steps, entry, entry)
+    walk.length >= 1 and leads_in(lines, route, walk.length, entry, entry)
   }
 }
 
 pub spec fn leads_to_a_page(lines: [Line?], entry: [Text]) -> Bool {
   any line in lines {
     locators_of(line).size > 0 and any walk: Walk {
-      walk.steps >= 0 and leads_in(lines, :any_step, walk.steps, entry, entry_of(line))
+      walk.length >= 0 and leads_in(lines, :any_step, walk.length, entry, entry_of(line))
     }
   }
 }

@@ -3,7 +3,7 @@
 part proofs/routes
 
 import graph { Graph }
-import ./cycles { Step, reaches }
+import ./loops { Step, reaches }
 
 pub spec fn are_within(steps: [Step], count: Int) -> Bool {
   every step in steps { 0 <= step.from < count and 0 <= step.to < count }
@@ -24,8 +24,8 @@ pub fn circular_entries(
   proved require every step in see_steps { steps.has(step) }
   claim every entry: Int {
     result.has(entry)
-      == (cycles.is_circular(see_steps, entry)
-        or (not reaches_any(steps, entry, with_pages) and cycles.is_circular(steps, entry)))
+      == (loops.is_on_loop(see_steps, entry)
+        or (not reaches_any(steps, entry, with_pages) and loops.is_on_loop(steps, entry)))
   }
 
   claim terminates
@@ -36,14 +36,14 @@ pub fn circular_entries(
   suspects = see_steps.filter(step => leads_to_page[step.from])
     + steps.filter(step => not leads_to_page[step.from])
   prove every entry: Int {
-    cycles.is_circular(suspects, entry)
-      == (cycles.is_circular(see_steps, entry)
-        or (not reaches_any(steps, entry, with_pages) and cycles.is_circular(steps, entry)))
+    loops.is_on_loop(suspects, entry)
+      == (loops.is_on_loop(see_steps, entry)
+        or (not reaches_any(steps, entry, with_pages) and loops.is_on_loop(steps, entry)))
   } by {
     suspects_have_the_loops(steps, see_steps, suspects, with_pages, entry)
   }
 
-  cycles.circular_entries(suspects)
+  loops.entries_on_loops(suspects)
 }
 
 // Says of each entry whether zero or more steps lead from it to one of the goals.
@@ -92,7 +92,7 @@ pub proof fn page_is_reached(steps: [Step], with_pages: [Int], count: Int, entry
   }
 
   require every each in 0..count {
-    reaches_any(steps, each, with_pages) or not cycles.is_circular(steps, each)
+    reaches_any(steps, each, with_pages) or not loops.is_on_loop(steps, each)
   }
 
   claim reaches_any(steps, entry, with_pages)

@@ -40,14 +40,14 @@ proof fn entries_are_in_index_order(index: Index, entries: [EntryId], order: Ord
 // ## Circular entries
 
 // These are all the steps that the route allows, and no others.
-spec fn Index.has_steps(self, route: Route, steps: [cycles.Step]) -> Bool {
-  every step: cycles.Step {
+spec fn Index.has_steps(self, route: Route, steps: [loops.Step]) -> Bool {
+  every step: loops.Step {
     steps.has(step)
       == (@is_reference(route, step) or (route == :any_step and @is_to_subentry(step)))
   }
 }
 
-spec fn Index.is_reference(self, route: Route, step: cycles.Step) -> Bool {
+spec fn Index.is_reference(self, route: Route, step: loops.Step) -> Bool {
   EntryId.of(step.from) is some(entry)
     and EntryId.of(step.to) is some(target)
     and @details.get(entry) is some(details)
@@ -55,7 +55,7 @@ spec fn Index.is_reference(self, route: Route, step: cycles.Step) -> Bool {
     and details.targets.has(target)
 }
 
-spec fn Index.is_to_subentry(self, step: cycles.Step) -> Bool {
+spec fn Index.is_to_subentry(self, step: loops.Step) -> Bool {
   0 <= step.from < @outline.paths.size
     and 0 <= step.to < @outline.paths.size
     and @outline.paths[step.from] == meaning.parent_path(@outline.paths[step.to])
@@ -74,7 +74,7 @@ spec fn are_steps_of(
   lines: [Line?],
   route: Route,
   paths: [List<Text>],
-  steps: [cycles.Step],
+  steps: [loops.Step],
 ) -> Bool {
   routes.are_within(steps, paths.size)
     and (every step in steps {
@@ -91,7 +91,7 @@ spec fn are_steps_of(
     }
 }
 
-proof fn step_has_a_line(index: Index, route: Route, steps: [cycles.Step], step: cycles.Step) {
+proof fn step_has_a_line(index: Index, route: Route, steps: [loops.Step], step: loops.Step) {
   spec paths = index.outline.paths
 
   require index.is_resolved(), index.has_steps(route, steps), steps.has(step)
@@ -106,7 +106,7 @@ proof fn step_has_a_line(index: Index, route: Route, steps: [cycles.Step], step:
   }
 }
 
-proof fn line_has_a_step(index: Index, route: Route, steps: [cycles.Step], line: Line?, from: Int) {
+proof fn line_has_a_step(index: Index, route: Route, steps: [loops.Step], line: Line?, from: Int) {
   spec paths = index.outline.paths
 
   require index.is_resolved(), index.has_steps(route, steps), index.lines.has(line)
@@ -120,12 +120,12 @@ proof fn line_has_a_step(index: Index, route: Route, steps: [cycles.Step], line:
     entry_has_path(index.outline, index.lines, next)
     prove paths.has(next)
     if paths.find_where(path => path == next) is some(to) {
-      prove steps.has(cycles.Step { from, to })
+      prove steps.has(loops.Step { from, to })
     }
   }
 }
 
-proof fn steps_stand_for_lines(index: Index, route: Route, steps: [cycles.Step]) {
+proof fn steps_stand_for_lines(index: Index, route: Route, steps: [loops.Step]) {
   require index.is_resolved(), index.has_steps(route, steps)
   claim are_steps_of(index.lines, route, index.outline.paths, steps)
 
@@ -153,7 +153,7 @@ proof fn walks_agree(
   lines: [Line?],
   route: Route,
   paths: [List<Text>],
-  steps: [cycles.Step],
+  steps: [loops.Step],
   count: Int,
   from: Int,
   to: Int,
@@ -161,12 +161,12 @@ proof fn walks_agree(
   require are_steps_of(lines, route, paths, steps), paths.all_distinct(path => path)
   require 0 <= from < paths.size, 0 <= to < paths.size
   decreases count
-  claim cycles.leads_in(steps, count, from, to)
+  claim loops.leads_in(steps, count, from, to)
     == meaning.leads_in(lines, route, count, paths[from], paths[to])
 
   if count > 0 {
     prove every step in steps {
-      cycles.leads_in(steps, count - 1, step.to, to)
+      loops.leads_in(steps, count - 1, step.to, to)
         == meaning.leads_in(lines, route, count - 1, paths[step.to], paths[to])
     } by {
       walks_agree(lines, route, paths, steps, count - 1, step.to, to)
@@ -174,18 +174,18 @@ proof fn walks_agree(
   }
 }
 
-proof fn loops_agree(index: Index, route: Route, steps: [cycles.Step], entry: Int) {
+proof fn loops_agree(index: Index, route: Route, steps: [loops.Step], entry: Int) {
   spec paths = index.outline.paths
 
   require are_steps_of(index.lines, route, paths, steps), 0 <= entry < paths.size
 
-  claim cycles.is_circular(steps, entry) == meaning.leads_back(index.lines, route, paths[entry])
+  claim loops.is_on_loop(steps, entry) == meaning.leads_back(index.lines, route, paths[entry])
 
-  prove every walk: cycles.Walk {
-    cycles.leads_in(steps, walk.steps, entry, entry)
-      == meaning.leads_in(index.lines, route, walk.steps, paths[entry], paths[entry])
+  prove every walk: loops.Walk {
+    loops.leads_in(steps, walk.length, entry, entry)
+      == meaning.leads_in(index.lines, route, walk.length, paths[entry], paths[entry])
   } by {
-    walks_agree(index.lines, route, paths, steps, walk.steps, entry, entry)
+    walks_agree(index.lines, route, paths, steps, walk.length, entry, entry)
   }
 }
 
@@ -216,7 +216,7 @@ proof fn pages_stand_for_lines(index: Index, with_pages: [Int]) {
   }
 }
 
-proof fn pages_agree(index: Index, steps: [cycles.Step], with_pages: [Int], entry: Int) {
+proof fn pages_agree(index: Index, steps: [loops.Step], with_pages: [Int], entry: Int) {
   spec paths = index.outline.paths
 
   require are_steps_of(index.lines, :any_step, paths, steps), 0 <= entry < paths.size
@@ -226,17 +226,17 @@ proof fn pages_agree(index: Index, steps: [cycles.Step], with_pages: [Int], entr
     == meaning.leads_to_a_page(index.lines, paths[entry])
 
   prove every goal in with_pages {
-    every walk: cycles.Walk {
-      cycles.leads_in(steps, walk.steps, entry, goal)
-        == meaning.leads_in(index.lines, :any_step, walk.steps, paths[entry], paths[goal])
+    every walk: loops.Walk {
+      loops.leads_in(steps, walk.length, entry, goal)
+        == meaning.leads_in(index.lines, :any_step, walk.length, paths[entry], paths[goal])
     }
   } by {
-    walks_agree(index.lines, :any_step, paths, steps, walk.steps, entry, goal)
+    walks_agree(index.lines, :any_step, paths, steps, walk.length, entry, goal)
   }
 }
 
 // The line that creates an entry gives it pages, a target or a subentry.
-proof fn entry_has_a_way_on(index: Index, steps: [cycles.Step], with_pages: [Int], entry: Int) {
+proof fn entry_has_a_way_on(index: Index, steps: [loops.Step], with_pages: [Int], entry: Int) {
   spec paths = index.outline.paths
 
   require has_entries(paths, index.lines), 0 <= entry < paths.size
@@ -252,7 +252,7 @@ proof fn entry_has_a_way_on(index: Index, steps: [cycles.Step], with_pages: [Int
   }
 }
 
-proof fn entries_lead_to_pages(index: Index, steps: [cycles.Step], with_pages: [Int]) {
+proof fn entries_lead_to_pages(index: Index, steps: [loops.Step], with_pages: [Int]) {
   spec paths = index.outline.paths
 
   require has_entries(paths, index.lines)
@@ -269,7 +269,7 @@ proof fn entries_lead_to_pages(index: Index, steps: [cycles.Step], with_pages: [
     }
 
     prove every entry in 0..paths.size {
-      routes.reaches_any(steps, entry, with_pages) or not cycles.is_circular(steps, entry)
+      routes.reaches_any(steps, entry, with_pages) or not loops.is_on_loop(steps, entry)
     } by {
       prove not meaning.is_circular(index.lines, paths[entry])
       pages_agree(index, steps, with_pages, entry)

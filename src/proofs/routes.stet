@@ -16,8 +16,8 @@ proof fn goal_or_step_reaches(steps: [Step], goals: [Int], entry: Int) {
       if step.from == entry and reaches(steps, step.to, goal) { reaches(steps, entry, goal) }
     }
   } by {
-    cycles.step_reaches(steps, step)
-    cycles.reaches_through(steps, entry, step.to, goal)
+    loops.step_reaches(steps, step)
+    loops.reaches_through(steps, entry, step.to, goal)
   }
 }
 
@@ -27,13 +27,13 @@ proof fn marks_spread_back(steps: [Step], marks: [Bool], count: Int, from: Int, 
     if marks[step.to] { marks[step.from] }
   }
 
-  require cycles.leads_in(steps, count, from, to), marks.get(to) == true
+  require loops.leads_in(steps, count, from, to), marks.get(to) == true
   decreases count
   claim marks.get(from) == true
 
   if count > 0
       and steps.first_where(
-        step => step.from == from and cycles.leads_in(steps, count - 1, step.to, to)
+        step => step.from == from and loops.leads_in(steps, count - 1, step.to, to)
       ) is some(step) {
     marks_spread_back(steps, marks, count - 1, step.to, to)
   }
@@ -48,35 +48,35 @@ proof fn marks_cover_all(steps: [Step], goals: [Int], marks: [Bool], entry: Int)
   claim if reaches_any(steps, entry, goals) { marks.get(entry) == true }
 
   prove every goal in goals {
-    every walk: cycles.Walk {
-      if cycles.leads_in(steps, walk.steps, entry, goal) { marks.get(entry) == true }
+    every walk: loops.Walk {
+      if loops.leads_in(steps, walk.length, entry, goal) { marks.get(entry) == true }
     }
   } by {
-    marks_spread_back(steps, marks, walk.steps, entry, goal)
+    marks_spread_back(steps, marks, walk.length, entry, goal)
   }
 }
 
 // After a step that isn't on a loop, fewer steps lie ahead.
 proof fn step_leaves_fewer(steps: [Step], taken: Step) {
-  require steps.has(taken), not cycles.is_circular(steps, taken.from)
+  require steps.has(taken), not loops.is_on_loop(steps, taken.from)
   claim steps.count(step => reaches(steps, taken.to, step.from))
     < steps.count(step => reaches(steps, taken.from, step.from))
 
-  cycles.reaches_itself(steps, taken.from)
-  cycles.step_reaches(steps, taken)
-  prove every back: cycles.Walk {
-    if back.steps >= 0 and cycles.leads_in(steps, back.steps, taken.to, taken.from) {
-      cycles.is_circular(steps, taken.from)
+  loops.reaches_itself(steps, taken.from)
+  loops.step_reaches(steps, taken)
+  prove every back: loops.Walk {
+    if back.length >= 0 and loops.leads_in(steps, back.length, taken.to, taken.from) {
+      loops.is_on_loop(steps, taken.from)
     }
   } by {
-    cycles.walk_is_circular(steps, cycles.Walk { steps: back.steps + 1 }, taken.from)
+    loops.walk_makes_a_loop(steps, loops.Walk { length: back.length + 1 }, taken.from)
   }
 
   prove not reaches(steps, taken.to, taken.from)
   prove every step in steps {
     if reaches(steps, taken.to, step.from) { reaches(steps, taken.from, step.from) }
   } by {
-    cycles.reaches_through(steps, taken.from, taken.to, step.from)
+    loops.reaches_through(steps, taken.from, taken.to, step.from)
   }
 
   count_is_less(
@@ -122,33 +122,29 @@ proof fn suspects_have_the_walks(
 ) {
   require are_suspects(steps, see_steps, suspects, goals)
   decreases count
-  claim if cycles.leads_in(see_steps, count, from, to) {
-    cycles.leads_in(suspects, count, from, to)
-  }
+  claim if loops.leads_in(see_steps, count, from, to) { loops.leads_in(suspects, count, from, to) }
 
   claim if not reaches_any(steps, from, goals) {
-    cycles.leads_in(suspects, count, from, to) == cycles.leads_in(steps, count, from, to)
+    loops.leads_in(suspects, count, from, to) == loops.leads_in(steps, count, from, to)
   }
 
-  claim if reaches_any(steps, to, goals) and cycles.leads_in(suspects, count, from, to) {
-    reaches_any(steps, from, goals) and cycles.leads_in(see_steps, count, from, to)
+  claim if reaches_any(steps, to, goals) and loops.leads_in(suspects, count, from, to) {
+    reaches_any(steps, from, goals) and loops.leads_in(see_steps, count, from, to)
   }
 
   if count > 0 {
     goal_or_step_reaches(steps, goals, from)
     prove every step in steps {
-      (if cycles.leads_in(see_steps, count - 1, step.to, to) {
-        cycles.leads_in(suspects, count - 1, step.to, to)
+      (if loops.leads_in(see_steps, count - 1, step.to, to) {
+        loops.leads_in(suspects, count - 1, step.to, to)
       })
         and (if not reaches_any(steps, step.to, goals) {
-          cycles.leads_in(suspects, count - 1, step.to, to)
-            == cycles.leads_in(steps, count - 1, step.to, to)
+          loops.leads_in(suspects, count - 1, step.to, to)
+            == loops.leads_in(steps, count - 1, step.to, to)
         })
-        and (if reaches_any(steps, to, goals)
-            and cycles.leads_in(suspects, count - 1, step.to, to) {
-              reaches_any(steps, step.to, goals)
-                and cycles.leads_in(see_steps, count - 1, step.to, to)
-            })
+        and (if reaches_any(steps, to, goals) and loops.leads_in(suspects, count - 1, step.to, to) {
+          reaches_any(steps, step.to, goals) and loops.leads_in(see_steps, count - 1, step.to, to)
+        })
     } by {
       suspects_have_the_walks(steps, see_steps, suspects, goals, count - 1, step.to, to)
     }
@@ -163,16 +159,16 @@ proof fn suspects_have_the_loops(
   entry: Int,
 ) {
   require are_suspects(steps, see_steps, suspects, goals)
-  claim cycles.is_circular(suspects, entry)
-    == (cycles.is_circular(see_steps, entry)
-      or (not reaches_any(steps, entry, goals) and cycles.is_circular(steps, entry)))
+  claim loops.is_on_loop(suspects, entry)
+    == (loops.is_on_loop(see_steps, entry)
+      or (not reaches_any(steps, entry, goals) and loops.is_on_loop(steps, entry)))
 
-  prove every walk: cycles.Walk {
-    cycles.leads_in(suspects, walk.steps, entry, entry)
-      == (cycles.leads_in(see_steps, walk.steps, entry, entry)
+  prove every walk: loops.Walk {
+    loops.leads_in(suspects, walk.length, entry, entry)
+      == (loops.leads_in(see_steps, walk.length, entry, entry)
         or (not reaches_any(steps, entry, goals)
-          and cycles.leads_in(steps, walk.steps, entry, entry)))
+          and loops.leads_in(steps, walk.length, entry, entry)))
   } by {
-    suspects_have_the_walks(steps, see_steps, suspects, goals, walk.steps, entry, entry)
+    suspects_have_the_walks(steps, see_steps, suspects, goals, walk.length, entry, entry)
   }
 }

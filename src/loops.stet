@@ -1,9 +1,9 @@
-// Finds the entries that some steps lead back to (P4).
+// Finds the entries that are on a loop, which means that some steps lead back to them (P4).
 //
-// An entry may have several steps, so they form a general directed graph. A step is part of a cycle
+// An entry may have several steps, so they form a general directed graph. A step is part of a loop
 // exactly when both of its ends are in the same strongly connected component. The components come
 // from Gabow's path-based search, which takes linear time and doesn't recurse.
-part proofs/cycles
+part proofs/loops
 
 pub data Step { from: Int, to: Int }
 
@@ -17,39 +17,39 @@ pub spec fn leads_in(steps: [Step], count: Int, from: Int, to: Int) -> Bool {
   }
 }
 
-pub spec data Walk { steps: Int }  // Unlike a plain Int, this count has no limit.
+pub spec data Walk { length: Int }  // Unlike a plain Int, this length has no limit.
 
-pub spec fn is_circular(steps: [Step], entry: Int) -> Bool {
+pub spec fn is_on_loop(steps: [Step], entry: Int) -> Bool {
   any walk: Walk {
-    walk.steps >= 1 and leads_in(steps, walk.steps, entry, entry)
+    walk.length >= 1 and leads_in(steps, walk.length, entry, entry)
   }
 }
 
-pub fn circular_entries(steps: [Step]) -> Set<Int> {
+pub fn entries_on_loops(steps: [Step]) -> Set<Int> {
   // **P4.** An entry is given exactly when one or more steps lead from it back to it.
-  claim every entry: Int { result.has(entry) == is_circular(steps, entry) }
+  claim every entry: Int { result.has(entry) == is_on_loop(steps, entry) }
 
   // Every call gives that answer, unless it runs out of memory.
   claim terminates
   claim never panics
 
   components = find_components(steps)
-  var circular = Set<Int>()
+  var on_loops = Set<Int>()
   for at, step in steps {
     invariant every entry: Int {
-      circular.has(entry) == has_inner_step(steps[..at], components, entry)
+      on_loops.has(entry) == has_inner_step(steps[..at], components, entry)
     }
 
-    if components[step.from] == components[step.to] { circular.add(step.from) }
+    if components[step.from] == components[step.to] { on_loops.add(step.from) }
   }
 
   prove every entry: Int {
-    is_circular(steps, entry) == has_inner_step(steps, components, entry)
+    is_on_loop(steps, entry) == has_inner_step(steps, components, entry)
   } by {
-    circular_within_component(steps, components, entry)
+    loops_stay_in_components(steps, components, entry)
   }
 
-  circular
+  on_loops
 }
 
 // Numbers the components, and returns the number for each entry that a step mentions.

@@ -1,5 +1,5 @@
-// Why the search in cycles.stet is right.
-part of cycles
+// Why the search in loops.stet is right.
+part of loops
 
 // ## Walks
 
@@ -7,11 +7,11 @@ part of cycles
 pub spec fn reaches(steps: [Step], from: Int, to: Int) -> Bool {
   opaque
 
-  any walk: Walk { walk.steps >= 0 and leads_in(steps, walk.steps, from, to) }
+  any walk: Walk { walk.length >= 0 and leads_in(steps, walk.length, from, to) }
 }
 
 proof fn walk_reaches(steps: [Step], walk: Walk, from: Int, to: Int) {
-  require walk.steps >= 0, leads_in(steps, walk.steps, from, to)
+  require walk.length >= 0, leads_in(steps, walk.length, from, to)
   claim reaches(steps, from, to)
 }
 
@@ -23,7 +23,7 @@ pub proof fn step_reaches(steps: [Step], step: Step) {
 
   prove leads_in(steps, 0, step.to, step.to)
 
-  walk_reaches(steps, Walk { steps: 1 }, step.from, step.to)
+  walk_reaches(steps, Walk { length: 1 }, step.from, step.to)
 }
 
 proof fn walks_join(steps: [Step], first: Int, second: Int, from: Int, via: Int, to: Int) {
@@ -44,15 +44,15 @@ pub proof fn reaches_through(steps: [Step], from: Int, via: Int, to: Int) {
 
   prove every first: Walk {
     every second: Walk {
-      if first.steps >= 0
-          and second.steps >= 0
-          and leads_in(steps, first.steps, from, via)
-          and leads_in(steps, second.steps, via, to) {
+      if first.length >= 0
+          and second.length >= 0
+          and leads_in(steps, first.length, from, via)
+          and leads_in(steps, second.length, via, to) {
         reaches(steps, from, to)
       }
     }
   } by {
-    walks_join(steps, first.steps, second.steps, from, via, to)
+    walks_join(steps, first.length, second.length, from, via, to)
   }
 }
 
@@ -101,25 +101,25 @@ proof fn walk_never_ascends(
   }
 }
 
-pub proof fn walk_is_circular(steps: [Step], walk: Walk, entry: Int) {
-  require walk.steps >= 1, leads_in(steps, walk.steps, entry, entry)
-  claim is_circular(steps, entry)
+pub proof fn walk_makes_a_loop(steps: [Step], walk: Walk, entry: Int) {
+  require walk.length >= 1, leads_in(steps, walk.length, entry, entry)
+  claim is_on_loop(steps, entry)
 }
 
-proof fn circular_within_component(steps: [Step], components: Map<Int, Int>, entry: Int) {
+proof fn loops_stay_in_components(steps: [Step], components: Map<Int, Int>, entry: Int) {
   require every step in steps { components.has(step.from) }
   require never_ascends(steps, components), are_connected(steps, components)
-  claim is_circular(steps, entry) == has_inner_step(steps, components, entry)
+  claim is_on_loop(steps, entry) == has_inner_step(steps, components, entry)
 
   prove every step in steps {
     every back: Walk {
-      if step.from == entry and back.steps >= 0 and leads_in(steps, back.steps, step.to, entry) {
-        is_circular(steps, entry) and has_inner_step(steps, components, entry)
+      if step.from == entry and back.length >= 0 and leads_in(steps, back.length, step.to, entry) {
+        is_on_loop(steps, entry) and has_inner_step(steps, components, entry)
       }
     }
   } by {
-    walk_is_circular(steps, Walk { steps: back.steps + 1 }, entry)
-    walk_never_ascends(steps, components, back.steps, step.to, entry)
+    walk_makes_a_loop(steps, Walk { length: back.length + 1 }, entry)
+    walk_never_ascends(steps, components, back.length, step.to, entry)
   }
 }
 

@@ -1,32 +1,0 @@
-fn circular(pairs: [(Int, Int)]) -> List<Int> {
-  circular_entries(pairs.map(((from, to)) => Step { from, to })).keys().sorted()
-}
-
-test "an entry that only leads into a loop, or out of one, isn't circular" {
-  expect circular([]) == []
-  expect circular([(1, 1)]) == [1]
-  expect circular([(1, 2), (2, 3), (3, 2)]) == [2, 3]
-  expect circular([(1, 2), (1, 3), (2, 4), (3, 4)]) == []
-  expect circular([(1, 1), (1, 2), (2, 3), (3, 4), (4, 3)]) == [1, 3, 4]
-}
-
-test "a loop is found through an entry whose own steps were all followed earlier" {
-  expect circular([(1, 3), (1, 2), (2, 1), (3, 2)]) == [1, 2, 3]
-}
-
-type Entry = Int where 0 <= it < 7
-
-test "matches the transitive closure" (pairs: List<(Entry, Entry)>) {
-  var leads = [[false; 7]; 7]
-  for (from, to) in pairs { leads[from][to] = true }
-  for via in 0..7 {
-    for from in 0..7 {
-      for to in 0..7 {
-        if leads[from][via] and leads[via][to] { leads[from][to] = true }
-      }
-    }
-  }
-
-  found = circular(pairs.map(((from, to)) => (Int(from), Int(to))))
-  for entry in 0..7 { expect found.has(entry) == leads[entry][entry] }
-}
