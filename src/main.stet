@@ -7,6 +7,7 @@ import unix { Stderr }
 import ./collation { Order }
 import ./index
 import ./pages { RangeStyle }
+import ./problems { Problem }
 
 const max_input_bytes = 16_777_216
 
@@ -56,7 +57,7 @@ fn report_read_error(error: io.Error, file: Setting?) -> u8 {
   }
 }
 
-fn report_problem(problem: index.Problem) -> u8 {
+fn report_problem(problem: Problem) -> u8 {
   match problem {
     :malformed(line_number) => report(1, "malformed: line {line_number}")
     :conflict(line_number) => report(4, "conflict: line {line_number}")

@@ -1,72 +1,38 @@
-// Carries what's proved of the entries' ids over to their paths: their order, and which are
-// circular.
+// Carries what's proved of the entries' ids over to their paths: which are circular.
 part of index
-
-// ## Index order
-
-spec fn Index.paths_of(self, entries: [EntryId]) -> [List<Text>] {
-  claim result.size == entries.size
-  claim every at, entry in entries { result[at] == @outline.path(entry) }
-
-  entries.map(entry => @outline.path(entry))
-}
-
-proof fn listed_entries_are_distinct(outline: Outline, entries: [EntryId]) {
-  require outline.is_listed_by(entries)
-  claim entries.all_distinct(entry => entry)
-}
-
-proof fn entries_are_in_index_order(index: Index, entries: [EntryId], order: Order) {
-  require index.stands_for_lines(), index.outline.is_listed_by(entries)
-  require index.outline.is_nested(entries), index.outline.has_siblings_in_order(entries, order)
-  claim meaning.is_index_order(index.lines, index.paths_of(entries), order)
-
-  paths = index.paths_of(entries)
-  prove every entry in entries { index.outline.has(entry) }
-  prove every entry, path in index.outline.paths { paths.has(path) } by {
-    prove entries.has(EntryId(entry))
-  }
-
-  listed_entries_are_distinct(index.outline, entries)
-  prove meaning.lists_each_entry_once(index.lines, paths)
-  prove meaning.is_nested(paths)
-  prove every entry in entries {
-    meaning.key_for(index.lines, index.outline.path(entry)) == index.outline.keys.get(entry)
-  }
-
-  prove meaning.has_siblings_in_order(index.lines, paths, order)
-}
 
 // ## Circular entries
 
 // These are all the steps that the route allows, and no others.
-spec fn Index.has_steps(self, route: Route, steps: [loops.Step]) -> Bool {
+spec fn has_steps(index: Index, route: Route, steps: [loops.Step]) -> Bool {
   every step: loops.Step {
     steps.has(step)
-      == (@is_reference(route, step) or (route == :any_step and @is_to_subentry(step)))
+      == (is_reference(index, route, step) or (route == :any_step and is_to_subentry(index, step)))
   }
 }
 
-spec fn Index.is_reference(self, route: Route, step: loops.Step) -> Bool {
+spec fn is_reference(index: Index, route: Route, step: loops.Step) -> Bool {
   EntryId.of(step.from) is some(entry)
     and EntryId.of(step.to) is some(target)
-    and @details.get(entry) is some(details)
+    and index.details.get(entry) is some(details)
     and (route == :any_step or details.reference_kind == :see)
     and details.targets.has(target)
 }
 
-spec fn Index.is_to_subentry(self, step: loops.Step) -> Bool {
-  0 <= step.from < @outline.paths.size
-    and 0 <= step.to < @outline.paths.size
-    and @outline.paths[step.from] == meaning.parent_path(@outline.paths[step.to])
+spec fn is_to_subentry(index: Index, step: loops.Step) -> Bool {
+  0 <= step.from < index.outline.paths.size
+    and 0 <= step.to < index.outline.paths.size
+    and index.outline.paths[step.from] == meaning.parent_path(index.outline.paths[step.to])
 }
 
-spec fn Index.has_pages_at(self, entries: [Int]) -> Bool {
-  every entry: Int { entries.has(entry) == @has_pages(entry) }
+spec fn has_pages_at(index: Index, entries: [Int]) -> Bool {
+  every entry: Int { entries.has(entry) == has_pages(index, entry) }
 }
 
-spec fn Index.has_pages(self, entry: Int) -> Bool {
-  EntryId.of(entry) is some(id) and @details.get(id) is some(details) and details.locators.size > 0
+spec fn has_pages(index: Index, entry: Int) -> Bool {
+  EntryId.of(entry) is some(id)
+    and index.details.get(id) is some(details)
+    and details.locators.size > 0
 }
 
 // A step stands for one that a line gives, and each that a line gives has a step.
@@ -94,14 +60,14 @@ spec fn are_steps_of(
 proof fn step_has_a_line(index: Index, route: Route, steps: [loops.Step], step: loops.Step) {
   spec paths = index.outline.paths
 
-  require index.is_resolved(), index.has_steps(route, steps), steps.has(step)
+  require index.is_resolved(), has_steps(index, route, steps), steps.has(step)
 
   claim 0 <= step.from < paths.size and 0 <= step.to < paths.size
   claim any line in index.lines {
     meaning.step_from(line, route, paths[step.from]) == paths[step.to]
   }
 
-  if index.is_reference(route, step) {
+  if is_reference(index, route, step) {
     prove meaning.refers_to(index.lines, paths[step.from], paths[step.to])
   }
 }
@@ -109,7 +75,7 @@ proof fn step_has_a_line(index: Index, route: Route, steps: [loops.Step], step: 
 proof fn line_has_a_step(index: Index, route: Route, steps: [loops.Step], line: Line?, from: Int) {
   spec paths = index.outline.paths
 
-  require index.is_resolved(), index.has_steps(route, steps), index.lines.has(line)
+  require index.is_resolved(), has_steps(index, route, steps), index.lines.has(line)
   require 0 <= from < paths.size
 
   claim if meaning.step_from(line, route, paths[from]) is some(next) {
@@ -117,7 +83,7 @@ proof fn line_has_a_step(index: Index, route: Route, steps: [loops.Step], line: 
   }
 
   if meaning.step_from(line, route, paths[from]) is some(next) {
-    entry_has_path(index.outline, index.lines, next)
+    gathering.entry_has_path(index.outline, index.lines, next)
     prove paths.has(next)
     if paths.find_where(path => path == next) is some(to) {
       prove steps.has(loops.Step { from, to })
@@ -126,7 +92,7 @@ proof fn line_has_a_step(index: Index, route: Route, steps: [loops.Step], line: 
 }
 
 proof fn steps_stand_for_lines(index: Index, route: Route, steps: [loops.Step]) {
-  require index.is_resolved(), index.has_steps(route, steps)
+  require index.is_resolved(), has_steps(index, route, steps)
   claim are_steps_of(index.lines, route, index.outline.paths, steps)
 
   paths = index.outline.paths
@@ -205,7 +171,7 @@ spec fn are_pages_of(lines: [Line?], paths: [List<Text>], with_pages: [Int]) -> 
 proof fn pages_stand_for_lines(index: Index, with_pages: [Int]) {
   spec paths = index.outline.paths
 
-  require index.stands_for_lines(), index.has_pages_at(with_pages)
+  require index.stands_for_lines(), has_pages_at(index, with_pages)
 
   claim are_pages_of(index.lines, paths, with_pages)
 
@@ -239,7 +205,7 @@ proof fn pages_agree(index: Index, steps: [loops.Step], with_pages: [Int], entry
 proof fn entry_has_a_way_on(index: Index, steps: [loops.Step], with_pages: [Int], entry: Int) {
   spec paths = index.outline.paths
 
-  require has_entries(paths, index.lines), 0 <= entry < paths.size
+  require gathering.has_entries(paths, index.lines), 0 <= entry < paths.size
   require are_steps_of(index.lines, :any_step, paths, steps),
     are_pages_of(index.lines, paths, with_pages)
 
@@ -255,7 +221,7 @@ proof fn entry_has_a_way_on(index: Index, steps: [loops.Step], with_pages: [Int]
 proof fn entries_lead_to_pages(index: Index, steps: [loops.Step], with_pages: [Int]) {
   spec paths = index.outline.paths
 
-  require has_entries(paths, index.lines)
+  require gathering.has_entries(paths, index.lines)
   require are_steps_of(index.lines, :any_step, paths, steps),
     are_pages_of(index.lines, paths, with_pages)
 
@@ -284,7 +250,7 @@ proof fn entries_lead_to_pages(index: Index, steps: [loops.Step], with_pages: [I
     prove every path: List<Text> {
       if meaning.is_entry(index.lines, path) { paths.has(path) }
     } by {
-      entry_has_path(index.outline, index.lines, path)
+      gathering.entry_has_path(index.outline, index.lines, path)
     }
   }
 }

@@ -33,7 +33,7 @@ proof fn filter_by_paths(index: Index, entries: [EntryId], entry: EntryId) {
     every each in entries { index.outline.has(each) }
   decreases entries.size
   claim index.paths_of(
-    entries.filter(target => details_of(index.details, entry).targets.has(target))
+    entries.filter(target => gathering.details_of(index.details, entry).targets.has(target))
   )
     == index.paths_of(entries)
       .filter(target => meaning.refers_to(index.lines, index.outline.paths[entry], target))
@@ -42,7 +42,7 @@ proof fn filter_by_paths(index: Index, entries: [EntryId], entry: EntryId) {
 }
 
 proof fn targets_are_listed(index: Index, entries: [EntryId], entry: EntryId, targets: [EntryId]) {
-  spec details = details_of(index.details, entry)
+  spec details = gathering.details_of(index.details, entry)
 
   require index.is_resolved(), index.outline.is_listed_by(entries), index.outline.has(entry)
   require targets == entries.filter(target => details.targets.has(target))
@@ -57,7 +57,7 @@ proof fn targets_are_listed(index: Index, entries: [EntryId], entry: EntryId, ta
   prove every line in index.lines {
     if meaning.entry_of(line) == path and meaning.kind_of(line) is not none { targets.size > 0 }
   } by {
-    entry_has_path(index.outline, index.lines, meaning.target_of(line))
+    gathering.entry_has_path(index.outline, index.lines, meaning.target_of(line))
     if index.outline.paths.find_where(each => each == meaning.target_of(line)) is some(target) {
       prove entries.has(EntryId(target))
     }

@@ -1,25 +1,21 @@
 // How the index's tables stand for the lines that were read.
-part of index
+part of gathering
 
-spec fn texts_left(rest: [u8]?) -> [List<u8>] {
-  if rest is some(unread) { meaning.texts_of(unread) } else { [] }
-}
-
-spec fn Index.stands_for_lines(self) -> Bool {
+pub spec fn Index.stands_for_lines(self) -> Bool {
   has_entries(@outline.paths, @lines)
     and has_keys(@outline, @lines)
     and has_details(@details, @outline.paths, @lines)
 }
 
 // The lines' references are all still waiting for their targets to be looked up.
-spec fn Index.is_unresolved(self) -> Bool {
+pub spec fn Index.is_unresolved(self) -> Bool {
   @stands_for_lines()
     and lists_references(@unresolved, @outline.paths, @lines)
     and every _, details in @details { details.targets.size == 0 }
 }
 
 // Each entry has just the targets that its lines give it, and they're all entries.
-spec fn Index.is_resolved(self) -> Bool {
+pub spec fn Index.is_resolved(self) -> Bool {
   @stands_for_lines()
     and meaning.has_known_targets(@lines, @lines)
     and every entry, path in @outline.paths {
@@ -33,7 +29,7 @@ spec fn Index.is_resolved(self) -> Bool {
 // ## Entries and keys
 
 // These are just the entries that the lines create.
-spec fn has_entries(paths: [List<Text>], lines: [Line?]) -> Bool {
+pub spec fn has_entries(paths: [List<Text>], lines: [Line?]) -> Bool {
   (every path in paths { meaning.is_entry(lines, path) })
     and every line in lines { line is none or paths.has(meaning.entry_of(line)) }
 }
@@ -64,7 +60,7 @@ proof fn new_path_is_unmentioned(outline: Outline, lines: [Line?], path: [Text])
   claim every line in lines { not path.is_prefix_of(meaning.entry_of(line)) }
 }
 
-proof fn entry_has_path(outline: Outline, lines: [Line?], path: [Text]) {
+pub proof fn entry_has_path(outline: Outline, lines: [Line?], path: [Text]) {
   require has_entries(outline.paths, lines)
   claim meaning.is_entry(lines, path) == outline.paths.has(path)
 }
@@ -92,11 +88,11 @@ proof fn path_is_added(before: Outline, after: Outline, earlier: [Line?], line: 
 
 // ## Locators and kinds of reference
 
-spec fn details_of(details: Map<EntryId, Details>, entry: EntryId) -> Details {
+pub spec fn details_of(details: Map<EntryId, Details>, entry: EntryId) -> Details {
   details.get(entry) else Details {}
 }
 
-spec fn Details.stand_for(self, lines: [Line?], entry: [Text]) -> Bool {
+pub spec fn Details.stand_for(self, lines: [Line?], entry: [Text]) -> Bool {
   @locators == meaning.locators_for(lines, entry)
     and (@reference_kind == :see) == meaning.has_reference(lines, entry, :see)
     and (@reference_kind == :see_also) == meaning.has_reference(lines, entry, :see_also)
@@ -203,4 +199,39 @@ proof fn references_are_resolved(index: Index, references: [Reference]) {
   require lists_references(references, index.outline.paths, index.lines)
   require has_targets(index.details, index.outline.paths, references)
   claim index.is_resolved()
+}
+
+// ## Index order
+
+pub spec fn Index.paths_of(self, entries: [EntryId]) -> [List<Text>] {
+  claim result.size == entries.size
+  claim every at, entry in entries { result[at] == @outline.path(entry) }
+
+  entries.map(entry => @outline.path(entry))
+}
+
+pub proof fn listed_entries_are_distinct(outline: Outline, entries: [EntryId]) {
+  require outline.is_listed_by(entries)
+  claim entries.all_distinct(entry => entry)
+}
+
+pub proof fn entries_are_in_index_order(index: Index, entries: [EntryId], order: Order) {
+  require index.stands_for_lines(), index.outline.is_listed_by(entries)
+  require index.outline.is_nested(entries), index.outline.has_siblings_in_order(entries, order)
+  claim meaning.is_index_order(index.lines, index.paths_of(entries), order)
+
+  paths = index.paths_of(entries)
+  prove every entry in entries { index.outline.has(entry) }
+  prove every entry, path in index.outline.paths { paths.has(path) } by {
+    prove entries.has(EntryId(entry))
+  }
+
+  listed_entries_are_distinct(index.outline, entries)
+  prove meaning.lists_each_entry_once(index.lines, paths)
+  prove meaning.is_nested(paths)
+  prove every entry in entries {
+    meaning.key_for(index.lines, index.outline.path(entry)) == index.outline.keys.get(entry)
+  }
+
+  prove meaning.has_siblings_in_order(index.lines, paths, order)
 }
