@@ -1,15 +1,14 @@
 // Turns the whole input into the printed index, or says what's wrong with it. It uses no ports.
-part proofs/listing, proofs/printing
+part proofs/listing
 
 import ./collation { Order }
-import ./gathering { Details, Index }
+import ./gathering { Index }
 import ./loops
 import ./markup { Line }
 import ./meaning { Route }
-import ./merging
 import ./outline { EntryId, Outline }
 import ./pages { RangeStyle }
-import ./locators { Locator }
+import ./printing
 import ./problems { Problem }
 import ./reading
 import ./routes
@@ -67,7 +66,7 @@ pub fn format(input: [u8], options: Options) -> Text {
   if not names.is_empty() { fail Problem.circular(names) }
 
   proof circular_entry_is_listed(lines, index.paths_of(entries))
-  printed(index, entries, options)
+  printing.print_index(index, entries, options.order, options.ranges)
 }
 
 // Names those of the entries that are circular.
@@ -173,132 +172,4 @@ fn steps_of(index: Index, route: Route) -> List<loops.Step> {
   }
 
   steps
-}
-
-// `entries` is every entry, in index order.
-fn printed(index: Index, entries: [EntryId], options: Options) -> Text {
-  spec paths = index.paths_of(entries)
-  proved require index.is_resolved(), index.outline.is_listed_by(entries)
-  proved require meaning.is_index_order(index.lines, paths, options.order)
-  claim meaning.is_index_of(index.lines, options.order, options.ranges, result)
-
-  proof gathering.listed_entries_are_distinct(index.outline, entries)
-  line_of = lines_by_entry(entries)
-  var output = ""
-  spec var shown = List<List<Locator>>()
-  for line, entry in entries {
-    invariant meaning.shows_the_given_pages(index.lines, paths[..line], shown)
-    invariant output == meaning.printed_lines(index.lines, paths, shown, options.ranges)
-
-    spec before = output
-    line_begins = output.size
-    print_heading(edit output, index, entry)
-    details = index.details.get(entry) else Details {}
-    prove index.outline.has(entry) and details.stand_for(index.lines, paths[line])
-    locators = merging.arrange(details.locators)
-    prove merging.is_arrangement_of(locators, meaning.locators_for(index.lines, paths[line]))
-    spec start = meaning.line_start(paths[line], locators, options.ranges)
-    print_locators(edit output, locators, options.ranges)
-    prove output == before + start
-    prove output.bytes[line_begins..] == start
-    spec targets = entries.filter(target => details.targets.has(target))
-    proof targets_are_listed(index, entries, entry, targets)
-    if details.reference_kind is some(kind) {
-      if needs_period(output.bytes[line_begins..]) { output.push('.') }
-      output.add(" {kind.label} ")
-      print_names(edit output, index, in_index_order(details.targets, entries, line_of))
-    }
-
-    prove output == before + start + meaning.line_end(index.lines, paths, paths[line], start)
-    output.push('\n')
-    spec shown = shown + [locators]
-  }
-
-  proof layout_is_index(
-    index.lines,
-    meaning.Layout { entries: paths, locators: shown },
-    options,
-    output,
-  )
-  output
-}
-
-fn print_heading(edit output: Text, index: Index, entry: EntryId) {
-  spec path = index.outline.path(entry)
-  claim path.last() is some(heading)
-    and output == old output + repeated_byte(' ', 2 * (path.size - 1)) + heading
-
-  for level in 0..index.outline.depth(entry) {
-    invariant output == old output + repeated_byte(' ', 2 * level)
-
-    output.add("  ")
-  }
-
-  output.add(index.outline.heading(entry))
-}
-
-fn print_locators(edit output: Text, locators: [Locator], style: RangeStyle) {
-  claim output == old output + locators.flat_map(locator => ", " + locator.spelling(style))
-
-  for locator in locators { output.add(", {locator.printed(style)}") }
-}
-
-// Whether a period goes between the line so far and its `See`.
-fn needs_period(line: [u8]) -> Bool {
-  claim result == not meaning.ends_a_sentence(line)
-
-  var rest = line
-  while without_closing_quote(rest) is some(shorter) {
-    invariant meaning.ends_a_sentence(rest) == meaning.ends_a_sentence(line)
-    decreases rest.size
-
-    rest = shorter
-  }
-
-  rest.last() is not some('.' | '?' | '!')
-}
-
-fn without_closing_quote(text: [u8]) -> [u8]? {
-  text.strip_suffix("\"")
-    else text.strip_suffix("'")
-    else text.strip_suffix("”")
-    else text.strip_suffix("’")
-}
-
-fn print_names(edit output: Text, index: Index, entries: [EntryId]) {
-  spec names = index.paths_of(entries).map(path => meaning.name_of(path))
-  claim output == old output + names.join("; ")
-
-  for at, entry in entries {
-    if at > 0 { output.add("; ") }
-    output.add(index.outline.full_name(entry))
-  }
-}
-
-// Returns where each entry is in the list.
-fn lines_by_entry(entries: [EntryId]) -> List<Size> {
-  claim every entry in entries { entry < result.size and entries.get(result[entry]) == entry }
-
-  var line_of = List<Size>.filled(entries.size, 0)
-  for line, entry in entries { line_of[entry] = line }
-
-  line_of
-}
-
-// Returns each of the targets once, in the order that `entries` has them.
-fn in_index_order(targets: [EntryId], entries: [EntryId], line_of: [Size]) -> List<EntryId> {
-  proved require entries.all_distinct(entry => entry)
-  proved require every target in targets {
-    target < line_of.size and entries.get(line_of[target]) == target
-  }
-
-  claim result == entries.filter(entry => targets.has(entry))
-
-  var lines = targets.map(target => line_of[target])
-  lines.sort()
-  lines.dedup()
-  prove every line in lines { line < entries.size }
-  prove every line, entry in entries { lines.has(Size(line)) == targets.has(entry) }
-  proof ascending_lines_filter(entries, targets, lines)
-  lines.map(line => entries[line])
 }

@@ -1,29 +1,29 @@
 // Why the printed targets and lines are the ones that the input means.
-part of index
+part of printing
 
-// Taking the entries at ascending lines is the same as filtering them.
-proof fn ascending_lines_filter(entries: [EntryId], targets: [EntryId], lines: [Size]) {
-  require every line in lines { line < entries.size }
-  require every j in 0..lines.size {
-    every i in 0..j { lines[i] < lines[j] }
+// Taking the entries at ascending positions is the same as filtering them.
+proof fn ascending_positions_filter(entries: [EntryId], targets: [EntryId], positions: [Size]) {
+  require every position in positions { position < entries.size }
+  require every j in 0..positions.size {
+    every i in 0..j { positions[i] < positions[j] }
   }
 
   require every at, entry in entries {
-    (any line in lines { line == at }) == targets.has(entry)
+    (any position in positions { position == at }) == targets.has(entry)
   }
 
   decreases entries.size
-  claim entries.filter(entry => targets.has(entry)) == lines.map(line => entries[line])
+  claim entries.filter(entry => targets.has(entry)) == positions.map(position => entries[position])
 
   if entries.size > 0 {
     last = entries.size - 1
-    kept = if lines.size > 0 and lines[lines.size - 1] == last {
-      lines.size - 1
+    kept = if positions.size > 0 and positions[positions.size - 1] == last {
+      positions.size - 1
     } else {
-      lines.size
+      positions.size
     }
 
-    ascending_lines_filter(entries[..last], targets, lines[..kept])
+    ascending_positions_filter(entries[..last], targets, positions[..kept])
   }
 }
 
@@ -64,9 +64,15 @@ proof fn targets_are_listed(index: Index, entries: [EntryId], entry: EntryId, ta
   }
 }
 
-proof fn layout_is_index(lines: [Line?], layout: meaning.Layout, options: Options, text: [u8]) {
-  require meaning.is_index_order(lines, layout.entries, options.order)
+proof fn layout_is_index(
+  lines: [Line?],
+  layout: meaning.Layout,
+  order: Order,
+  style: RangeStyle,
+  text: [u8],
+) {
+  require meaning.is_index_order(lines, layout.entries, order)
   require meaning.shows_the_given_pages(lines, layout.entries, layout.locators)
-  require text == meaning.printed_lines(lines, layout.entries, layout.locators, options.ranges)
-  claim meaning.is_index_of(lines, options.order, options.ranges, text)
+  require text == meaning.printed_lines(lines, layout.entries, layout.locators, style)
+  claim meaning.is_index_of(lines, order, style, text)
 }
