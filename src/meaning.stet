@@ -1,9 +1,9 @@
-// What an input means, in the spec's terms. The claims in index.stet are stated in these words,
-// and none of this is built into the program.
+// What an input means, in the spec's terms. The claims on `format` are stated in these words, apart
+// from those on circular entries, which circles.stet defines. None of this is built into the
+// program.
 //
 // An entry is known by its path of headings. A line is none if it's blank or a comment.
 import ./collation { Order }
-import ./loops { Walk }
 import ./markup { Line, ReferenceKind }
 import ./merging { is_arrangement_of }
 import ./pages { RangeStyle }
@@ -172,9 +172,6 @@ pub spec fn is_first_unknown_target(lines: [Line?], line_number: Int) -> Bool {
 
 // ## Index order
 
-// Some entries, in some order.
-pub spec data Listing { entries: List<List<Text>> }
-
 pub spec fn parent_path(path: [Text]) -> [Text] { path[..max(path.size - 1, 0)] }
 
 // The entry as it's printed in a cross-reference.
@@ -224,73 +221,6 @@ pub spec fn sorts_before(lines: [Line?], a: [Text], b: [Text], order: Order) -> 
 pub spec fn key_for(lines: [Line?], entry: [Text]) -> Text? {
   at = try lines.find_where(line => key_given(line, entry) is not none)
   key_given(lines[at], entry)
-}
-
-// ## Circular entries
-
-// The steps that a reader may take: just `see`, or any that goes to a subentry or a target.
-pub type Route = see_only | any_step
-
-// Where the line lets a reader go from the entry, in one step.
-pub spec fn step_from(line: Line?, route: Route, entry: [Text]) -> [Text]? {
-  path = entry_of(line)
-  if path == entry and kind_of(line) is some(kind) and (kind == :see or route == :any_step) {
-    target_of(line)
-  } else if route == :any_step and 0 < entry.size < path.size and entry.is_prefix_of(path) {
-    path[..entry.size + 1]
-  } else {
-    none
-  }
-}
-
-// Whether exactly `count` steps lead from one entry to the other.
-pub spec fn leads_in(lines: [Line?], route: Route, count: Int, from: [Text], to: [Text]) -> Bool {
-  decreases count
-
-  if count <= 0 { return from == to }
-  any line in lines {
-    step_from(line, route, from) is some(next) and leads_in(lines, route, count - 1, next, to)
-  }
-}
-
-pub spec fn leads_back(lines: [Line?], route: Route, entry: [Text]) -> Bool {
-  any walk: Walk {
-    walk.length >= 1 and leads_in(lines, route, walk.length, entry, entry)
-  }
-}
-
-pub spec fn leads_to_a_page(lines: [Line?], entry: [Text]) -> Bool {
-  any line in lines {
-    locators_of(line).size > 0 and any walk: Walk {
-      walk.length >= 0 and leads_in(lines, :any_step, walk.length, entry, entry_of(line))
-    }
-  }
-}
-
-// R10's two rules.
-pub spec fn is_circular(lines: [Line?], entry: [Text]) -> Bool {
-  leads_back(lines, :see_only, entry)
-    or (not leads_to_a_page(lines, entry) and leads_back(lines, :any_step, entry))
-}
-
-pub spec fn has_circular_entry(lines: [Line?]) -> Bool {
-  any entry: List<Text> { is_entry(lines, entry) and is_circular(lines, entry) }
-}
-
-pub spec fn every_entry_leads_to_a_page(lines: [Line?]) -> Bool {
-  every entry: List<Text> {
-    if is_entry(lines, entry) { leads_to_a_page(lines, entry) }
-  }
-}
-
-// These are the names of all the circular entries and no others, in index order.
-pub spec fn names_circular_entries(lines: [Line?], names: [Text], order: Order) -> Bool {
-  any listing: Listing {
-    circular = listing.entries.filter(entry => is_circular(lines, entry))
-    is_index_order(lines, listing.entries, order)
-      and names.size == circular.size
-      and every at, name in names { name == name_of(circular[at]) }
-  }
 }
 
 // ## The printed index

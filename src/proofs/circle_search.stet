@@ -1,7 +1,15 @@
-// Why the searches in routes.stet are right.
-part of routes
+// Why the searches in circles.stet are right.
+part of circles
 
 // ## Leading to a page
+
+spec fn are_within(steps: [Step], count: Int) -> Bool {
+  every step in steps { 0 <= step.from < count and 0 <= step.to < count }
+}
+
+spec fn reaches_any(steps: [Step], entry: Int, goals: [Int]) -> Bool {
+  any goal in goals { reaches(steps, entry, goal) }
+}
 
 proof fn goal_or_step_reaches(steps: [Step], goals: [Int], entry: Int) {
   claim if goals.has(entry) { reaches_any(steps, entry, goals) }
@@ -48,7 +56,7 @@ proof fn marks_cover_all(steps: [Step], goals: [Int], marks: [Bool], entry: Int)
   claim if reaches_any(steps, entry, goals) { marks.get(entry) == true }
 
   prove every goal in goals {
-    every walk: loops.Walk {
+    every walk: Walk {
       if loops.leads_in(steps, walk.length, entry, goal) { marks.get(entry) == true }
     }
   } by {
@@ -64,12 +72,12 @@ proof fn step_leaves_fewer(steps: [Step], taken: Step) {
 
   loops.reaches_itself(steps, taken.from)
   loops.step_reaches(steps, taken)
-  prove every back: loops.Walk {
+  prove every back: Walk {
     if back.length >= 0 and loops.leads_in(steps, back.length, taken.to, taken.from) {
       loops.is_on_loop(steps, taken.from)
     }
   } by {
-    loops.walk_makes_a_loop(steps, loops.Walk { length: back.length + 1 }, taken.from)
+    loops.walk_makes_a_loop(steps, Walk { length: back.length + 1 }, taken.from)
   }
 
   prove not reaches(steps, taken.to, taken.from)
@@ -99,6 +107,28 @@ proof fn count_is_less(steps: [Step], few: fn(Step) -> Bool, more: fn(Step) -> B
   decreases steps.size
 
   if steps.size > 0 { count_is_less(steps[..steps.size - 1], few, more) }
+}
+
+// **P12.** A reader who can always go on, and never gets to a page, comes round in a loop.
+proof fn page_is_reached(steps: [Step], with_pages: [Int], count: Int, entry: Int) {
+  require are_within(steps, count), 0 <= entry < count
+  require every each in 0..count {
+    with_pages.has(each) or any step in steps { step.from == each }
+  }
+
+  require every each in 0..count {
+    reaches_any(steps, each, with_pages) or not loops.is_on_loop(steps, each)
+  }
+
+  claim reaches_any(steps, entry, with_pages)
+  decreases steps.count(step => reaches(steps, entry, step.from))
+
+  if not reaches_any(steps, entry, with_pages) {
+    if steps.first_where(step => step.from == entry) is some(next) {
+      step_leaves_fewer(steps, next)
+      page_is_reached(steps, with_pages, count, next.to)
+    }
+  }
 }
 
 // ## The two kinds of loop
@@ -163,7 +193,7 @@ proof fn suspects_have_the_loops(
     == (loops.is_on_loop(see_steps, entry)
       or (not reaches_any(steps, entry, goals) and loops.is_on_loop(steps, entry)))
 
-  prove every walk: loops.Walk {
+  prove every walk: Walk {
     loops.leads_in(suspects, walk.length, entry, entry)
       == (loops.leads_in(see_steps, walk.length, entry, entry)
         or (not reaches_any(steps, entry, goals)
