@@ -8,7 +8,7 @@ import graph { Graph }
 import ./collation { Order }
 import ./gathering { Index }
 import ./loops { Step, Walk, reaches }
-import ./markup { Line }
+import ./markup { Line, ReferenceKind }
 import ./meaning { entry_of, is_entry, is_index_order, kind_of, locators_of, name_of, target_of }
 import ./outline { EntryId }
 
@@ -17,7 +17,7 @@ import ./outline { EntryId }
 // Only claims use this section, and none of it is built into the program.
 
 // The steps that a reader may take: just `see`, or any that goes to a subentry or a target.
-pub type Route = see_only | any_step
+pub spec type Route = see_only | any_step
 
 // Where the line lets a reader go from the entry, in one step.
 pub spec fn step_from(line: Line?, route: Route, entry: [Text]) -> [Text]? {
@@ -123,8 +123,8 @@ fn circular_entries(index: Index) -> Set<Int> {
   claim has_circular_entry(index.lines) or every_entry_leads_to_a_page(index.lines)
 
   with_pages = entries_with_pages(index)
-  steps = steps_of(index, :any_step)
-  see_steps = steps_of(index, :see_only)
+  see_steps = steps_to_targets(index, :see)
+  steps = steps_to_subentries(index) + steps_to_targets(index, :see_also) + see_steps
   proof pages_stand_for_lines(index, with_pages)
   proof steps_stand_for_lines(index, :any_step, steps)  // Each route has its own steps.
   proof steps_stand_for_lines(index, :see_only, see_steps)
@@ -227,16 +227,16 @@ fn entries_with_pages(index: Index) -> List<Int> {
   entries
 }
 
-fn steps_of(index: Index, route: Route) -> List<Step> {
-  claim has_steps(index, route, result)
+fn steps_to_targets(index: Index, kind: ReferenceKind) -> List<Step> {
+  claim every step: Step { result.has(step) == is_to_target(index, kind, step) }
 
   var steps = List<Step>()
   for from, details in index.details {
     invariant every step: Step {
-      steps.has(step) == (is_reference(index, route, step) and not _rest.has(EntryId(step.from)))
+      steps.has(step) == (is_to_target(index, kind, step) and not _rest.has(EntryId(step.from)))
     }
 
-    if route == :see_only and details.reference_kind != :see { continue }
+    if details.reference_kind != kind { continue }
     spec before = steps
     for at, to in details.targets {
       invariant every step: Step {
@@ -249,11 +249,16 @@ fn steps_of(index: Index, route: Route) -> List<Step> {
     }
   }
 
-  if route == :see_only { return steps }
+  steps
+}
+
+fn steps_to_subentries(index: Index) -> List<Step> {
+  claim every step: Step { result.has(step) == is_to_subentry(index, step) }
+
+  var steps = List<Step>()
   for to in 0..index.outline.size() {
     invariant every step: Step {
-      steps.has(step)
-        == (is_reference(index, route, step) or (is_to_subentry(index, step) and step.to < to))
+      steps.has(step) == (is_to_subentry(index, step) and step.to < to)
     }
 
     if index.outline.parent(to) is some(from) { steps.push(Step { from, to }) }

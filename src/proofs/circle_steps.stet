@@ -7,15 +7,17 @@ part of circles
 spec fn has_steps(index: Index, route: Route, steps: [Step]) -> Bool {
   every step: Step {
     steps.has(step)
-      == (is_reference(index, route, step) or (route == :any_step and is_to_subentry(index, step)))
+      == (is_to_target(index, :see, step)
+        or (route == :any_step
+          and (is_to_target(index, :see_also, step) or is_to_subentry(index, step))))
   }
 }
 
-spec fn is_reference(index: Index, route: Route, step: Step) -> Bool {
+spec fn is_to_target(index: Index, kind: ReferenceKind, step: Step) -> Bool {
   EntryId.of(step.from) is some(entry)
     and EntryId.of(step.to) is some(target)
     and index.details.get(entry) is some(details)
-    and (route == :any_step or details.reference_kind == :see)
+    and details.reference_kind == kind
     and details.targets.has(target)
 }
 
@@ -48,7 +50,7 @@ proof fn step_has_a_line(index: Index, route: Route, steps: [Step], step: Step) 
   claim 0 <= step.from < paths.size and 0 <= step.to < paths.size
   claim any line in index.lines { step_from(line, route, paths[step.from]) == paths[step.to] }
 
-  if is_reference(index, route, step) {
+  if is_to_target(index, :see, step) or is_to_target(index, :see_also, step) {
     prove meaning.refers_to(index.lines, paths[step.from], paths[step.to])
   }
 }
