@@ -1,4 +1,9 @@
 // How a number or a range is read and printed (R3, R5 and R11).
+//
+// The code comes first, and then the spec functions that it's proved against. Some of those look
+// like the code. They're kept apart from it so that one slip can't change both.
+part proofs/pages
+
 import ./roman
 
 pub const max_page = 999_999
@@ -22,6 +27,8 @@ pub table RangeStyle | name: Str {
 
 pub fn Numbering.has(self, page: Page) -> Bool { self == :arabic or page <= roman.max_value }
 
+// ## Reading
+
 // Reads a page or a range in either numbering, with no spaces around it.
 pub fn parse_pages(text: Str) -> (Numbering, Span)? {
   claim every numbering: Numbering {
@@ -34,20 +41,15 @@ pub fn parse_pages(text: Str) -> (Numbering, Span)? {
   (:roman, try parse_roman_span(text))
 }
 
-pub spec fn are_written_as(numbering: Numbering, span: Span, text: [u8]) -> Bool {
-  // So the marks around pages can't be taken for part of them.
-  claim if result {
-    every byte in text { byte is not '*' | 'f' | 't' | 'n' }
-  }
+// Reads an arabic number or range, with no spaces around it.
+pub fn parse_span(text: Str) -> Span? {
+  // **R3.** It reads each way to write a span as that span, and refuses everything else.
+  claim every span: Span { (result == span) == is_written_as(span, text) }
 
-  match numbering {
-    :roman => is_written_in_roman_as(span, text)
-    :arabic => is_written_as(span, text)
-  }
-}
-
-fn cut_at_dash(text: Str) -> (Str, Str?) {
-  if text.has('-') { text.cut('-') } else { text.cut_text("–") }
+  (start_digits, end_digits) = cut_at_dash(text)
+  first = try parse_page(start_digits)
+  last = if end_digits is some(digits) { try expand(first, digits) } else { first }
+  Span { first, last }
 }
 
 fn parse_roman_span(text: Str) -> Span? {
@@ -70,63 +72,8 @@ fn parse_roman_span(text: Str) -> Span? {
   if last > first { Span { first, last } } else { none }
 }
 
-// R11: the text is the page's numeral, or both of the range's, with a dash between them.
-pub spec fn is_written_in_roman_as(span: Span, text: [u8]) -> Bool {
-  if span.last > 3999 { return false }
-  (start, end) = (roman.spelling(span.first), roman.spelling(span.last))
-  if span.first == span.last { return text == start }
-  text == start + "-" + end or text == start + "–" + end
-}
-
-// Reads an arabic number or range, with no spaces around it.
-pub fn parse_span(text: Str) -> Span? {
-  // **R3.** It reads each way to write a span as that span, and refuses everything else.
-  claim every span: Span { (result == span) == is_written_as(span, text) }
-
-  (start_digits, end_digits) = cut_at_dash(text)
-  first = try parse_page(start_digits)
-  last = if end_digits is some(digits) { try expand(first, digits) } else { first }
-  Span { first, last }
-}
-
-// R3: a number is ASCII digits with no leading zero.
-spec fn is_numeral(digits: [u8]) -> Bool {
-  digits.size > 0 and digits[0] != '0' and every digit in digits { '0' <= digit <= '9' }
-}
-
-// R3: an end is a number too, except that two digits may begin with a zero after three or more.
-spec fn is_end_after(start: [u8], end: [u8]) -> Bool {
-  is_numeral(end) or (start.size >= 3 and end.size == 2 and end[0] == '0' and '0' <= end[1] <= '9')
-}
-
-// R3: an end with fewer digits than its start replaces that many of the start's final digits.
-spec fn expanded(start: [u8], end: [u8]) -> [u8] {
-  if end.size < start.size { start[..start.size - end.size] + end } else { end }
-}
-
-spec fn expands_to(start: Page, digits: [u8], end: Page) -> Bool {
-  is_end_after(decimal(start), digits)
-    and value_of_digits(expanded(decimal(start), digits), 10) == end
-    and end > start
-}
-
-// R3: the text is the page, or the range's start, a dash and digits that expand to its end.
-pub spec fn is_written_as(span: Span, text: [u8]) -> Bool {
-  after_start = text.strip_prefix(decimal(span.first)) else return false
-  if span.first == span.last { return after_start.size == 0 }
-  digits = (after_start.strip_prefix("-") else after_start.strip_prefix("–")) else return false
-  expands_to(span.first, digits, span.last)
-}
-
-// A page has only one spelling, so an expansion gives exactly the end's digits.
-proof fn expansion_spells_end(start: Page, digits: [u8], end: Page) {
-  claim if expands_to(start, digits, end) { expanded(decimal(start), digits) == decimal(end) }
-
-  one_decimal(expanded(decimal(start), digits))
-}
-
-fn is_number(digits: [u8]) -> Bool {
-  digits.size > 0 and digits[0] != '0' and digits.all(digit => digit.is_digit())
+fn cut_at_dash(text: Str) -> (Str, Str?) {
+  if text.has('-') { text.cut('-') } else { text.cut_text("–") }
 }
 
 fn parse_page(digits: [u8]) -> Page? {
@@ -153,38 +100,30 @@ fn expand(start: Page, digits: [u8]) -> Page? {
   if end > start { end } else { none }
 }
 
-// R5: the end from its first digit that differs from the start, which is as long.
-spec fn changed_part(start: [u8], end: [u8]) -> [u8] {
-  decreases end.size
+fn is_number(digits: [u8]) -> Bool {
+  digits.size > 0 and digits[0] != '0' and digits.all(digit => digit.is_digit())
+}
 
-  if start.size > 0 and end.size > 0 and start[0] == end[0] {
-    changed_part(start[1..], end[1..])
-  } else {
-    end
+// ## Printing
+
+pub fn Numbering.printed(self, span: Span, style: RangeStyle) -> Text {
+  require @has(span.last)
+  claim result == @spelling(span, style), are_written_as(self, span, result)
+
+  match self {
+    :arabic => span.printed(style)
+    :roman if span.first == span.last => roman.numeral(span.first)
+    :roman => "{roman.numeral(span.first)}–{roman.numeral(span.last)}"
   }
 }
 
-// R5, in the spec's own words.
-spec fn printed_end(style: RangeStyle, start: Page, end: Page) -> [u8] {
-  whole = decimal(end)
-  if style == :full or decimal(start).size != whole.size { return whole }
+pub fn Span.printed(self, style: RangeStyle) -> Text {
+  claim result == @spelling(style)
 
-  changed = changed_part(decimal(start), whole)
-  if style == :minimal { return changed }
-  if style == :chicago and (start < 100 or start % 100 == 0) { return whole }
-  if style == :chicago and 1 <= start % 100 <= 9 { return changed }
-  if style == :two_digit and whole.size == 1 { return whole }
+  // **P1.** A reader who expands a printed range gets the pages that the indexer meant.
+  claim is_written_as(self, result)
 
-  last_two = whole[whole.size - 2..]
-  if changed.size > last_two.size { changed } else { last_two }
-}
-
-proof fn changed_part_begins_at(start: [u8], end: [u8], at: Int) {
-  require 0 <= at < start.size, at < end.size, start[..at] == end[..at], start[at] != end[at]
-  decreases at
-  claim changed_part(start, end) == end[at..]
-
-  if at > 0 { changed_part_begins_at(start[1..], end[1..], at - 1) }
+  if @first == @last { "{@first}" } else { "{@first}–{abbreviate(style, @first, @last)}" }
 }
 
 // Returns the digits to print after a range's dash.
@@ -227,20 +166,58 @@ pub fn abbreviate(style: RangeStyle, start: Page, end: Page) -> Text {
   end_digits[dropped..]
 }
 
-// A page by itself, or a range's start, an en dash and the digits that R5 keeps of its end.
-pub spec fn Span.spelling(self, style: RangeStyle) -> [u8] {
-  if @first == @last { return decimal(@first) }
-  decimal(@first) + "–" + printed_end(style, @first, @last)
+// ## How the spec lets pages be written
+
+pub spec fn are_written_as(numbering: Numbering, span: Span, text: [u8]) -> Bool {
+  // So the marks around pages can't be taken for part of them.
+  claim if result {
+    every byte in text { byte is not '*' | 'f' | 't' | 'n' }
+  }
+
+  match numbering {
+    :roman => is_written_in_roman_as(span, text)
+    :arabic => is_written_as(span, text)
+  }
 }
 
-pub fn Span.printed(self, style: RangeStyle) -> Text {
-  claim result == @spelling(style)
-
-  // **P1.** A reader who expands a printed range gets the pages that the indexer meant.
-  claim is_written_as(self, result)
-
-  if @first == @last { "{@first}" } else { "{@first}–{abbreviate(style, @first, @last)}" }
+// R11: the text is the page's numeral, or both of the range's, with a dash between them.
+pub spec fn is_written_in_roman_as(span: Span, text: [u8]) -> Bool {
+  if span.last > 3999 { return false }
+  (start, end) = (roman.spelling(span.first), roman.spelling(span.last))
+  if span.first == span.last { return text == start }
+  text == start + "-" + end or text == start + "–" + end
 }
+
+// R3: the text is the page, or the range's start, a dash and digits that expand to its end.
+pub spec fn is_written_as(span: Span, text: [u8]) -> Bool {
+  after_start = text.strip_prefix(decimal(span.first)) else return false
+  if span.first == span.last { return after_start.size == 0 }
+  digits = (after_start.strip_prefix("-") else after_start.strip_prefix("–")) else return false
+  expands_to(span.first, digits, span.last)
+}
+
+spec fn expands_to(start: Page, digits: [u8], end: Page) -> Bool {
+  is_end_after(decimal(start), digits)
+    and value_of_digits(expanded(decimal(start), digits), 10) == end
+    and end > start
+}
+
+// R3: an end with fewer digits than its start replaces that many of the start's final digits.
+spec fn expanded(start: [u8], end: [u8]) -> [u8] {
+  if end.size < start.size { start[..start.size - end.size] + end } else { end }
+}
+
+// R3: an end is a number too, except that two digits may begin with a zero after three or more.
+spec fn is_end_after(start: [u8], end: [u8]) -> Bool {
+  is_numeral(end) or (start.size >= 3 and end.size == 2 and end[0] == '0' and '0' <= end[1] <= '9')
+}
+
+// R3: a number is ASCII digits with no leading zero.
+spec fn is_numeral(digits: [u8]) -> Bool {
+  digits.size > 0 and digits[0] != '0' and every digit in digits { '0' <= digit <= '9' }
+}
+
+// ## How the spec has pages print
 
 // R11: a roman range prints whole, in every style.
 pub spec fn Numbering.spelling(self, span: Span, style: RangeStyle) -> [u8] {
@@ -249,13 +226,34 @@ pub spec fn Numbering.spelling(self, span: Span, style: RangeStyle) -> [u8] {
   roman.spelling(span.first) + "–" + roman.spelling(span.last)
 }
 
-pub fn Numbering.printed(self, span: Span, style: RangeStyle) -> Text {
-  require @has(span.last)
-  claim result == @spelling(span, style), are_written_as(self, span, result)
+// A page by itself, or a range's start, an en dash and the digits that R5 keeps of its end.
+pub spec fn Span.spelling(self, style: RangeStyle) -> [u8] {
+  if @first == @last { return decimal(@first) }
+  decimal(@first) + "–" + printed_end(style, @first, @last)
+}
 
-  match self {
-    :arabic => span.printed(style)
-    :roman if span.first == span.last => roman.numeral(span.first)
-    :roman => "{roman.numeral(span.first)}–{roman.numeral(span.last)}"
+// R5, in the spec's own words.
+spec fn printed_end(style: RangeStyle, start: Page, end: Page) -> [u8] {
+  whole = decimal(end)
+  if style == :full or decimal(start).size != whole.size { return whole }
+
+  changed = changed_part(decimal(start), whole)
+  if style == :minimal { return changed }
+  if style == :chicago and (start < 100 or start % 100 == 0) { return whole }
+  if style == :chicago and 1 <= start % 100 <= 9 { return changed }
+  if style == :two_digit and whole.size == 1 { return whole }
+
+  last_two = whole[whole.size - 2..]
+  if changed.size > last_two.size { changed } else { last_two }
+}
+
+// R5: the end from its first digit that differs from the start, which is as long.
+spec fn changed_part(start: [u8], end: [u8]) -> [u8] {
+  decreases end.size
+
+  if start.size > 0 and end.size > 0 and start[0] == end[0] {
+    changed_part(start[1..], end[1..])
+  } else {
+    end
   }
 }
