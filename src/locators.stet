@@ -1,7 +1,7 @@
 // The forms of a locator, how each is read and printed, and the order in which they print.
 part proofs/locators
 
-import ./pages { Numbering, Page, RangeStyle, Span, are_written_as }
+import ./pages { Numbering, Page, RangeStyle, Span, is_written_in }
 
 // Both `plain` and `main` give a page's text. `note` is its unnumbered note.
 pub type Kind = plain | main | figure | table | note | numbered_notes(page: Page)
@@ -41,7 +41,7 @@ fn parse_as(kind: Kind, text: Str) -> Locator? {
   claim every locator: Locator {
     (result == locator)
       == (locator.series.kind == kind
-        and are_written_as(locator.series.numbering, locator.span, text))
+        and is_written_in(locator.series.numbering, locator.span, text))
   }
 
   (numbering, span) = try pages.parse_pages(text)
@@ -61,7 +61,7 @@ fn parse_notes(before: Str, after: Str) -> Locator? {
   }
 
   range = after.strip_prefix("n")
-  span = try pages.parse_span(range else after)
+  span = try pages.parse_arabic_span(range else after)
   if (range is not none) != (span.first < span.last) { return none }
   Locator { series: Series { numbering, kind: :numbered_notes(page.first) }, span }
 }
@@ -70,16 +70,16 @@ fn parse_notes(before: Str, after: Str) -> Locator? {
 pub spec fn is_written_as(locator: Locator, text: [u8]) -> Bool {
   (numbering, span) = (locator.series.numbering, locator.span)
   match locator.series.kind {
-    :plain => are_written_as(numbering, span, text)
+    :plain => is_written_in(numbering, span, text)
     :main => text.strip_prefix("*") is some(rest)
       and rest.strip_suffix("*") is some(inner)
-      and are_written_as(numbering, span, inner)
-    :figure => text.strip_suffix("f") is some(rest) and are_written_as(numbering, span, rest)
-    :table => text.strip_suffix("t") is some(rest) and are_written_as(numbering, span, rest)
-    :note => text.strip_suffix("n") is some(rest) and are_written_as(numbering, span, rest)
+      and is_written_in(numbering, span, inner)
+    :figure => text.strip_suffix("f") is some(rest) and is_written_in(numbering, span, rest)
+    :table => text.strip_suffix("t") is some(rest) and is_written_in(numbering, span, rest)
+    :note => text.strip_suffix("n") is some(rest) and is_written_in(numbering, span, rest)
     :numbered_notes(page) => {
       rest = text.strip_prefix(before_notes(numbering, page, span)) else return false
-      pages.is_written_as(span, rest)
+      pages.is_written_in_arabic(span, rest)
     }
   }
 }
@@ -99,7 +99,7 @@ pub spec fn Locator.spelling(self, style: RangeStyle) -> [u8] {
     :figure => numbering.spelling(@span, style) + "f"
     :table => numbering.spelling(@span, style) + "t"
     :note => numbering.spelling(@span, style) + "n"
-    :numbered_notes(page) => before_notes(numbering, page, @span) + @span.spelling(style)
+    :numbered_notes(page) => before_notes(numbering, page, @span) + @span.arabic_spelling(style)
   }
 }
 
@@ -118,7 +118,9 @@ pub fn Locator.printed(self, style: RangeStyle) -> Text {
     :note => numbering.printed(@span, style) + "n"
     :numbered_notes(page) => {
       mark = if @span.first == @span.last { "n" } else { "nn" }
-      numbering.printed(Span { first: page, last: page }, style) + mark + @span.printed(style)
+      numbering.printed(Span { first: page, last: page }, style)
+        + mark
+        + @span.printed_in_arabic(style)
     }
   }
 }

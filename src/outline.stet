@@ -8,18 +8,19 @@ import ./tree { Children }
 // Entries are numbered from 0, as they're created.
 pub type EntryId = Size
 
-data Place { parent: EntryId?, heading: Text }
+// Where an entry is in the tree. No two entries have the same slot.
+data Slot { parent: EntryId?, heading: Text }
 
 // The largest input has over six million entries, so what only some of them have is kept apart.
 pub type Outline {
-  places: Map<Place, ()> = Map(),  // An entry's id is its position here.
+  slots: Map<Slot, ()> = Map(),  // An entry's id is its position here.
   pub readonly keys: Map<EntryId, Text> = Map(),
 
   // Each entry's headings, outermost first. Claims speak of entries by these.
   pub readonly paths: ProofOnly<List<List<Text>>> = proof_only([]),
 }
-  claim @paths.size == @places.size
-  claim every entry in 0..@paths.size { fits_place(@paths, entry, @places.key_at(entry)) }
+  claim @paths.size == @slots.size
+  claim every entry in 0..@paths.size { fits_slot(@paths, entry, @slots.key_at(entry)) }
   claim every entry, _ in @keys { entry < @paths.size }
 
   // **R2.** An entry is identified by its path, and its ancestors are entries too.
@@ -32,14 +33,14 @@ pub type Outline {
   }
 
 // An entry comes after its parent, and its path is its parent's and then its own heading.
-spec fn fits_place(paths: [List<Text>], entry: Int, place: Place) -> Bool {
+spec fn fits_slot(paths: [List<Text>], entry: Int, place: Slot) -> Bool {
   require 0 <= entry < paths.size
 
   parent = place.parent else return paths[entry] == [place.heading]
   parent < entry and paths[entry] == paths[parent] + [place.heading]
 }
 
-// None stands for the place above the top level, whose path is empty.
+// None stands for the root, above the top level, whose path is empty.
 pub spec fn Outline.has(self, entry: EntryId?) -> Bool {
   if entry is some(id) { id < @paths.size } else { true }
 }
@@ -62,7 +63,7 @@ pub fn Outline.add(edit self, parent: EntryId?, heading: Str) -> EntryId {
   claim @paths == if (old @paths).has(path) { old @paths } else { old @paths + [path] }
   claim identical(@keys, old @keys)
 
-  entry = @places.position_or_insert(Place { parent, heading }, ())
+  entry = @slots.position_or_insert(Slot { parent, heading }, ())
   @paths = proof_only(if entry == @paths.size { @paths + [path] } else { @paths })
   entry
 }
@@ -89,7 +90,7 @@ pub fn Outline.find(self, path: [Text]) -> EntryId? {
   for at, heading in path {
     invariant @has(entry) and @path(entry) == path[..at]
 
-    entry = try @places.position(Place { parent: entry, heading })
+    entry = try @slots.position(Slot { parent: entry, heading })
   }
 
   entry
@@ -98,19 +99,19 @@ pub fn Outline.find(self, path: [Text]) -> EntryId? {
 pub fn Outline.heading(self, entry: EntryId) -> Str {
   claim @path(entry).last() == result
 
-  @places.key_at(entry).heading
+  @slots.key_at(entry).heading
 }
 
 pub fn Outline.size(self) -> Size {
   claim result == @paths.size
 
-  @places.size
+  @slots.size
 }
 
 pub fn Outline.parent(self, entry: EntryId) -> EntryId? {
   claim @has(result) and @path(result) == parent_path(@path(entry))
 
-  @places.key_at(entry).parent
+  @slots.key_at(entry).parent
 }
 
 // The number of levels above the entry.
@@ -169,7 +170,7 @@ pub fn Outline.sorted_entries(self, order: Order) -> List<EntryId> {
   claim @is_listed_by(result), @is_nested(result), @has_siblings_in_order(result, order)
   claim terminates
 
-  children = Children(List.filled_by(@places.size, entry => @parent(entry)))
+  children = Children(List.filled_by(@slots.size, entry => @parent(entry)))
   var sorted = List<EntryId>()
   @add_descendants(edit sorted, children, none, order)
   sorted
@@ -192,7 +193,7 @@ fn Outline.add_descendants(
   }
 
   claim terminates
-  decreases @places.size - (parent else -1)
+  decreases @slots.size - (parent else -1)
 
   var siblings = children.of(parent)
   siblings.sort_by(entry => (collation.sort_form(@sort_text(entry), order), @heading(entry)))

@@ -33,31 +33,31 @@ pub fn Numbering.has(self, page: Page) -> Bool { self == :arabic or page <= roma
 pub fn parse_pages(text: Str) -> (Numbering, Span)? {
   claim every numbering: Numbering {
     every span: Span {
-      (result == (numbering, span)) == are_written_as(numbering, span, text)
+      (result == (numbering, span)) == is_written_in(numbering, span, text)
     }
   }
 
-  if parse_span(text) is some(span) { return (:arabic, span) }
+  if parse_arabic_span(text) is some(span) { return (:arabic, span) }
   (:roman, try parse_roman_span(text))
 }
 
 // Reads an arabic number or range, with no spaces around it.
-pub fn parse_span(text: Str) -> Span? {
+pub fn parse_arabic_span(text: Str) -> Span? {
   // **R3.** It reads each way to write a span as that span, and refuses everything else.
-  claim every span: Span { (result == span) == is_written_as(span, text) }
+  claim every span: Span { (result == span) == is_written_in_arabic(span, text) }
 
   (start_digits, end_digits) = cut_at_dash(text)
-  first = try parse_page(start_digits)
+  first = try parse_arabic_page(start_digits)
   last = if end_digits is some(digits) { try expand(first, digits) } else { first }
   Span { first, last }
 }
 
 fn parse_roman_span(text: Str) -> Span? {
-  claim every span: Span { (result == span) == is_written_in_roman_as(span, text) }
+  claim every span: Span { (result == span) == is_written_in_roman(span, text) }
 
   (start, end) = cut_at_dash(text)
   prove every span: Span {
-    is_written_in_roman_as(span, text)
+    is_written_in_roman(span, text)
       == (span.last <= 3999
         and start == roman.spelling(span.first)
         and if span.first == span.last {
@@ -76,14 +76,15 @@ fn cut_at_dash(text: Str) -> (Str, Str?) {
   if text.has('-') { text.cut('-') } else { text.cut_text("–") }
 }
 
-fn parse_page(digits: [u8]) -> Page? {
+fn parse_arabic_page(digits: [u8]) -> Page? {
   claim every page: Page { (result == page) == (digits == decimal(page)) }
 
   // **Limits.** The other claims take their bounds from `Page`, so this one states the spec's.
-  claim (result is not none) == (is_numeral(digits) and 1 <= value_of_digits(digits, 10) <= 999_999)
+  claim (result is not none)
+    == (is_arabic_number(digits) and 1 <= value_of_digits(digits, 10) <= 999_999)
 
   proof one_decimal(digits)
-  if not is_number(digits) { return none }
+  if not are_unpadded_digits(digits) { return none }
   Page.of(try digits.parse_digits(10))
 }
 
@@ -93,14 +94,14 @@ fn expand(start: Page, digits: [u8]) -> Page? {
   claim every end: Page { (result == end) == expands_to(start, digits, end) }
 
   is_padded = start >= 100 and digits is ['0', '0'..='9']
-  if not (is_number(digits) or is_padded) { return none }
+  if not (are_unpadded_digits(digits) or is_padded) { return none }
   start_digits = "{start}"
   kept = max(start_digits.size - digits.size, 0)
-  end = try parse_page(concat([start_digits.bytes[..kept], digits]))
+  end = try parse_arabic_page(concat([start_digits.bytes[..kept], digits]))
   if end > start { end } else { none }
 }
 
-fn is_number(digits: [u8]) -> Bool {
+fn are_unpadded_digits(digits: [u8]) -> Bool {
   digits.size > 0 and digits[0] != '0' and digits.all(digit => digit.is_digit())
 }
 
@@ -108,20 +109,20 @@ fn is_number(digits: [u8]) -> Bool {
 
 pub fn Numbering.printed(self, span: Span, style: RangeStyle) -> Text {
   require @has(span.last)
-  claim result == @spelling(span, style), are_written_as(self, span, result)
+  claim result == @spelling(span, style), is_written_in(self, span, result)
 
   match self {
-    :arabic => span.printed(style)
+    :arabic => span.printed_in_arabic(style)
     :roman if span.first == span.last => roman.numeral(span.first)
     :roman => "{roman.numeral(span.first)}–{roman.numeral(span.last)}"
   }
 }
 
-pub fn Span.printed(self, style: RangeStyle) -> Text {
-  claim result == @spelling(style)
+pub fn Span.printed_in_arabic(self, style: RangeStyle) -> Text {
+  claim result == @arabic_spelling(style)
 
   // **P1.** A reader who expands a printed range gets the pages that the indexer meant.
-  claim is_written_as(self, result)
+  claim is_written_in_arabic(self, result)
 
   if @first == @last { "{@first}" } else { "{@first}–{abbreviate(style, @first, @last)}" }
 }
@@ -168,20 +169,20 @@ pub fn abbreviate(style: RangeStyle, start: Page, end: Page) -> Text {
 
 // ## How the spec lets pages be written
 
-pub spec fn are_written_as(numbering: Numbering, span: Span, text: [u8]) -> Bool {
+pub spec fn is_written_in(numbering: Numbering, span: Span, text: [u8]) -> Bool {
   // So the marks around pages can't be taken for part of them.
   claim if result {
     every byte in text { byte is not '*' | 'f' | 't' | 'n' }
   }
 
   match numbering {
-    :roman => is_written_in_roman_as(span, text)
-    :arabic => is_written_as(span, text)
+    :roman => is_written_in_roman(span, text)
+    :arabic => is_written_in_arabic(span, text)
   }
 }
 
 // R11: the text is the page's numeral, or both of the range's, with a dash between them.
-pub spec fn is_written_in_roman_as(span: Span, text: [u8]) -> Bool {
+pub spec fn is_written_in_roman(span: Span, text: [u8]) -> Bool {
   if span.last > 3999 { return false }
   (start, end) = (roman.spelling(span.first), roman.spelling(span.last))
   if span.first == span.last { return text == start }
@@ -189,7 +190,7 @@ pub spec fn is_written_in_roman_as(span: Span, text: [u8]) -> Bool {
 }
 
 // R3: the text is the page, or the range's start, a dash and digits that expand to its end.
-pub spec fn is_written_as(span: Span, text: [u8]) -> Bool {
+pub spec fn is_written_in_arabic(span: Span, text: [u8]) -> Bool {
   after_start = text.strip_prefix(decimal(span.first)) else return false
   if span.first == span.last { return after_start.size == 0 }
   digits = (after_start.strip_prefix("-") else after_start.strip_prefix("–")) else return false
@@ -209,11 +210,12 @@ spec fn expanded(start: [u8], end: [u8]) -> [u8] {
 
 // R3: an end is a number too, except that two digits may begin with a zero after three or more.
 spec fn is_end_after(start: [u8], end: [u8]) -> Bool {
-  is_numeral(end) or (start.size >= 3 and end.size == 2 and end[0] == '0' and '0' <= end[1] <= '9')
+  is_arabic_number(end)
+    or (start.size >= 3 and end.size == 2 and end[0] == '0' and '0' <= end[1] <= '9')
 }
 
 // R3: a number is ASCII digits with no leading zero.
-spec fn is_numeral(digits: [u8]) -> Bool {
+spec fn is_arabic_number(digits: [u8]) -> Bool {
   digits.size > 0 and digits[0] != '0' and every digit in digits { '0' <= digit <= '9' }
 }
 
@@ -221,13 +223,13 @@ spec fn is_numeral(digits: [u8]) -> Bool {
 
 // R11: a roman range prints whole, in every style.
 pub spec fn Numbering.spelling(self, span: Span, style: RangeStyle) -> [u8] {
-  if self == :arabic { return span.spelling(style) }
+  if self == :arabic { return span.arabic_spelling(style) }
   if span.first == span.last { return roman.spelling(span.first) }
   roman.spelling(span.first) + "–" + roman.spelling(span.last)
 }
 
 // A page by itself, or a range's start, an en dash and the digits that R5 keeps of its end.
-pub spec fn Span.spelling(self, style: RangeStyle) -> [u8] {
+pub spec fn Span.arabic_spelling(self, style: RangeStyle) -> [u8] {
   if @first == @last { return decimal(@first) }
   decimal(@first) + "–" + printed_end(style, @first, @last)
 }

@@ -1,5 +1,5 @@
 fn ends(text: Str) -> (Int, Int)? {
-  span = try parse_span(text)
+  span = try parse_arabic_span(text)
   (span.first, span.last)
 }
 
@@ -15,12 +15,13 @@ test ends {
 }
 
 test "an arabic page is digits with no leading zero, from 1 to 999999" {
-  expect parse_span(each("", "0", "07", "+7", "1000000", "99999999999999999999", "iv", "٣")) is none
+  expect parse_arabic_span(each("", "0", "07", "+7", "1000000", "99999999999999999999", "iv", "٣"))
+    is none
 }
 
 test "a range has one dash, no spaces and an end above its start" {
-  expect parse_span(each("98-2", "5-5", "321-1", "321-21", "10-0", "9-1000000")) is none
-  expect parse_span(each("-5", "5-", "5–", "1-2-3", "1–2-3", "1-2–3", "1 -2", "1- 2", "1—2"))
+  expect parse_arabic_span(each("98-2", "5-5", "321-1", "321-21", "10-0", "9-1000000")) is none
+  expect parse_arabic_span(each("-5", "5-", "5–", "1-2-3", "1–2-3", "1-2–3", "1 -2", "1- 2", "1—2"))
     is none
 }
 
@@ -32,12 +33,15 @@ test "an end of two digits may begin with a zero, after a start of three or more
 }
 
 test "an end that begins with a zero still has to be above its start" {
-  expect parse_span(each("104-04", "198-02", "100-00", "199-00", "999-01", "999999-00")) is none
+  expect parse_arabic_span(each("104-04", "198-02", "100-00", "199-00", "999-01", "999999-00"))
+    is none
 }
 
 test "every other leading zero is refused" {
-  expect parse_span(each("4-08", "10-09", "4-010", "1004-008", "1004-018", "104-0108")) is none
-  expect parse_span(each("100-0", "104-008", "104-0x", "104-0 ", "004-08", "0104-08", "08")) is none
+  expect parse_arabic_span(each("4-08", "10-09", "4-010", "1004-008", "1004-018", "104-0108"))
+    is none
+  expect parse_arabic_span(each("100-0", "104-008", "104-0x", "104-0 ", "004-08", "0104-08", "08"))
+    is none
 }
 
 test abbreviate {
@@ -83,5 +87,5 @@ test "two-digit keeps more digits when the range runs into another hundred" {
 }
 
 test "a printed span reads back" (span: Span, style: RangeStyle) {
-  expect parse_span(span.printed(style)) == span
+  expect parse_arabic_span(span.printed_in_arabic(style)) == span
 }

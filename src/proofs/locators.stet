@@ -5,12 +5,12 @@ part of locators
 spec fn are_notes_written_as(locator: Locator, before: [u8], after: [u8]) -> Bool {
   (numbering, span) = (locator.series.numbering, locator.span)
   match locator.series.kind {
-    :note => are_written_as(numbering, span, before) and after.size == 0
-    :numbered_notes(page) => are_written_as(numbering, Span { first: page, last: page }, before)
+    :note => is_written_in(numbering, span, before) and after.size == 0
+    :numbered_notes(page) => is_written_in(numbering, Span { first: page, last: page }, before)
       and if span.first == span.last {
-        pages.is_written_as(span, after)
+        pages.is_written_in_arabic(span, after)
       } else {
-        after.strip_prefix("n") is some(range) and pages.is_written_as(span, range)
+        after.strip_prefix("n") is some(range) and pages.is_written_in_arabic(span, range)
       }
     else => false
   }

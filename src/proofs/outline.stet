@@ -2,7 +2,7 @@
 part of outline
 
 spec fn Outline.is_child(self, entry: EntryId, parent: EntryId?) -> Bool {
-  @has(entry) and @places.entry_list()[entry].key.parent == parent
+  @has(entry) and @slots.entry_list()[entry].key.parent == parent
 }
 
 spec fn Outline.has_children(self, children: Children) -> Bool {
@@ -18,7 +18,7 @@ spec fn Outline.branch(self, entry: EntryId, top: EntryId?) -> EntryId? {
 
   if not @has(entry) { return none }
   if @is_child(entry, top) { return entry }
-  @branch(try @places.entry_list()[entry].key.parent, top)
+  @branch(try @slots.entry_list()[entry].key.parent, top)
 }
 
 spec fn Outline.is_below(self, entry: EntryId, top: EntryId?) -> Bool {
@@ -30,7 +30,7 @@ proof fn branch_is_ancestor(outline: Outline, entry: EntryId, child: EntryId, to
   decreases entry
   claim (outline.branch(entry, top) == child) == (entry == child or outline.is_below(entry, child))
 
-  if outline.has(entry) and outline.places.entry_list()[entry].key.parent is some(parent) {
+  if outline.has(entry) and outline.slots.entry_list()[entry].key.parent is some(parent) {
     branch_is_ancestor(outline, parent, child, top)
   }
 }
