@@ -4,7 +4,11 @@ import ./locators { Locator }
 const max_levels = 6
 const blanks = ascii_set(" \t")
 const digits = ascii_set("0123456789")
-const escapable = ascii_set(`\|>@#`)
+
+// A name can hold these only if they're escaped. A `#` needs that only at the start of a line.
+const marks = ascii_set(`\|>@`)
+const escapable = ascii_set_where(byte => marks.has(byte) or byte == '#')
+const blanks_and_marks = ascii_set_where(byte => is_blank(byte) or marks.has(byte))
 
 pub data Level { heading: Text, key: Text? = none }
 
@@ -22,15 +26,17 @@ pub data Malformed {}
 pub fn parse_line(bytes: [u8]) -> Line? {
   if bytes.any(byte => byte < ' ' and byte != '\t') { fail Malformed {} }
   text = (bytes.utf8() else fail Malformed {}).trim_chars(blanks)
-  if text.is_empty() { return none }
-  if text.strip_prefix("#") is some(rest) {
-    // A line such as `#MeToo | 4` may well be meant as an entry, and mustn't vanish.
-    if rest.has('|') and not (is_blank(rest.get(0)) or rest.starts_with("#")) { fail Malformed {} }
-    return none
-  }
+  if text.is_empty() or is_comment(text) { return none }
+  if text.starts_with("#") { fail Malformed {} }
 
   (path, some(content)) = cut_unescaped(text, '|') else fail Malformed {}
   Line { path: split_path(path).map(level => parse_level(level)), content: parse_content(content) }
+}
+
+// A line such as `#MeToo | 4` isn't one. It may well be meant as an entry, and mustn't vanish.
+fn is_comment(text: Str) -> Bool {
+  rest = text.strip_prefix("#") else return false
+  is_blank(rest.get(0)) or rest.starts_with("#") or not rest.has('|')
 }
 
 fn parse_level(text: Str) -> Level {
@@ -38,8 +44,6 @@ fn parse_level(text: Str) -> Level {
   if not (is_blank(heading.bytes.last()) and is_blank(key.get(0))) { fail Malformed {} }
   Level { heading: parse_name(heading), key: parse_name(key) }
 }
-
-fn is_blank(byte: u8?) -> Bool { byte is some(found) and blanks.has(found) }
 
 fn parse_content(text: Str) -> Content {
   after_see = strip_word(text, "see") else return :locators(parse_locators(text))
@@ -58,8 +62,9 @@ fn parse_locators(text: Str) -> Locators {
 // `1,234` could be one page or two, so it's read as neither.
 fn has_thousands_comma(text: [u8]) -> Bool {
   for at in 1..text.size {
-    if text[at] == ',' and digits.has(text[at - 1]) and text.skip(at + 1, digits) == at + 4 {
-      return true
+    if text[at] == ',' and digits.has(text[at - 1]) {
+      digits_after = text[at + 1..].skip(0, digits)
+      if digits_after == 3 { return true }
     }
   }
 
@@ -72,9 +77,9 @@ fn parse_target(text: Str) -> List<Text> { split_path(text).map(heading => parse
 fn parse_name(written: Str) -> Text {
   var rest = written.trim_chars(blanks), name = ""
   if rest.is_empty() { fail Malformed {} }
-  while rest.bytes.find_where(byte => byte is ' ' | '\t' | '\\' | '|' | '>' | '@') is some(at) {
+  while rest.find_in(blanks_and_marks) is some(at) {
     name.add(rest[..at])
-    if blanks.has(rest[at]) {
+    if is_blank(rest[at]) {
       name.push(' ')
       rest = rest[at..].trim_start_chars(blanks)
     } else if rest[at] == '\\' and rest.get(at + 1) is some(next) and escapable.has(next) {
@@ -103,7 +108,7 @@ fn split_path(text: Str) -> List<Str> {
 // Returns what follows the text's first word, if that's `word`.
 fn strip_word(text: Str, word: Str) -> Str? {
   rest = try text.trim_start_chars(blanks).strip_prefix(word)
-  if rest.is_empty() or blanks.has(rest[0]) { rest } else { none }
+  if rest.is_empty() or is_blank(rest[0]) { rest } else { none }
 }
 
 // Like `Str.cut`, but it passes over a mark that's escaped.
@@ -116,3 +121,5 @@ fn cut_unescaped(text: Str, mark: Ascii) -> (Str, Str?) {
 
   (text, none)
 }
+
+fn is_blank(byte: u8?) -> Bool { byte is some(found) and blanks.has(found) }
