@@ -194,6 +194,29 @@ test "P11: the style changes nothing but the digits after a range's dash" (
 
 // ## What README.md says
 
+test "README.md's example prints as shown" {
+  input = """
+    tea > green | 321-5, 324-328, 329
+    chai | see tea
+    tea | 7
+    St. Ives @ Saint Ives | 12
+    tea | see also sugar
+    sugar | 45-8
+    scones | 30
+
+    """
+  expected = """
+    chai. See tea
+    St. Ives, 12
+    scones, 30
+    sugar, 45–48
+    tea, 7. See also sugar
+      green, 321–28, 329
+
+    """
+  expect index_of(input) == expected
+}
+
 test "the limits that README.md gives have the ways round that it says" {
   expect index_of("tea @ five | 4\np > 0.05 | 4\n# of pages | 4\n##2 | 4")
     == "tea, 4\np\n  0.05, 4\n"
