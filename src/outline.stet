@@ -33,11 +33,11 @@ pub type Outline {
   }
 
 // An entry comes after its parent, and its path is its parent's and then its own heading.
-spec fn fits_slot(paths: [List<Text>], entry: Int, place: Slot) -> Bool {
+spec fn fits_slot(paths: [List<Text>], entry: Int, slot: Slot) -> Bool {
   require 0 <= entry < paths.size
 
-  parent = place.parent else return paths[entry] == [place.heading]
-  parent < entry and paths[entry] == paths[parent] + [place.heading]
+  parent = slot.parent else return paths[entry] == [slot.heading]
+  parent < entry and paths[entry] == paths[parent] + [slot.heading]
 }
 
 // None stands for the root, above the top level, whose path is empty.
